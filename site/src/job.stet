@@ -1,0 +1,102 @@
+// What a contractor knows about a closure, and what follows from that alone.
+//
+// Distances are in microns, because a tenth of a foot and a tenth of a meter are both whole numbers
+// of them. So the rules need no floats, and give the same answers in either system of units.
+
+pub const meter = 1_000_000
+pub const kilometer = 1000 * meter
+pub const foot = 304_800
+pub const mile = 5280 * foot
+pub const hour_ms = 3_600_000
+
+// The road that a stopped vehicle takes up, with the gap behind it.
+pub const car_space = 25 * foot
+pub const truck_space = 75 * foot
+
+pub const min_length = 10 * meter
+pub const max_length = 10 * kilometer
+
+pub type Length = Int where min_length <= it <= max_length
+
+// The distance covered in an hour.
+pub type Speed = Int where 5 * kilometer <= it <= 120 * kilometer
+pub type Volume = Int where 0 <= it <= 3000  // Vehicles an hour.
+pub type Percent = Int where 0 <= it <= 100
+pub type Gap = Int where 5 <= it <= 100  // Tenths of a second.
+
+// These are in seconds. Their ranges keep the start-up inside the shortest turn, and the shortest
+// turn inside the longest, whichever of them is changed.
+pub type Margin = Int where 0 <= it <= 120
+pub type StartUp = Int where 0 <= it <= 9
+pub type ShortestTurn = Int where 10 <= it <= 60
+pub type LongestTurn = Int where 60 <= it <= 900
+
+pub table End | letter: Str {
+  a           | "A"
+  b           | "B"
+}
+
+pub fn End.other(self) -> End {
+  if self == :a { :b } else { :a }
+}
+
+// The defaults are the example that the page opens with, less its junctions.
+pub data Job {
+  length: Length = 800 * foot,
+  speed: Speed = 25 * mile,
+  truck_percent: Percent = 10,
+  volume_a: Volume = 420,
+  volume_b: Volume = 300,
+  // How far behind each flagger the nearest junction is.
+  junction_a: Length? = none,
+  junction_b: Length? = none,
+  // How long both ends stay stopped after the lane should have emptied.
+  margin: Margin = 5,
+  // How long the first driver takes to move off.
+  start_up: StartUp = 3,
+  shortest_turn: ShortestTurn = 10,
+  longest_turn: LongestTurn = 180,
+  // How long each later driver takes to follow the vehicle ahead.
+  car_gap: Gap = 16,
+  truck_gap: Gap = 25,
+  // How much longer than usual a queue may be, and still have to clear its junction.
+  surge_percent: Percent = 50,
+}
+
+pub fn Job.volume(self, end: End) -> Volume {
+  if end == :a { @volume_a } else { @volume_b }
+}
+
+pub fn Job.junction(self, end: End) -> Length? {
+  if end == :a { @junction_a } else { @junction_b }
+}
+
+// The road that the average vehicle takes up in a queue.
+pub fn Job.spacing(self) -> Int {
+  claim car_space <= result <= truck_space
+  claim result * 100 == truck_space * @truck_percent + car_space * (100 - @truck_percent)
+
+  car_space + (truck_space - car_space) / 100 * @truck_percent
+}
+
+// The time between vehicles as a queue passes the flagger. Each driver reacts to the one ahead, and
+// then has one vehicle's space to make up, so trucks and low speeds both cost capacity.
+pub fn Job.headway_ms(self) -> Int {
+  claim 500 <= result <= 30_000
+
+  // Tenths of a second, weighted by percentages, add up to milliseconds.
+  reaction_ms = @truck_gap * @truck_percent + @car_gap * (100 - @truck_percent)
+  reaction_ms + (@spacing() * hour_ms).ceil_div(@speed)
+}
+
+// The seconds that the lane takes to empty. The last vehicle in could always be a truck, and its
+// tail has to get out too.
+pub fn Job.crossing(self) -> Int {
+  claim (result - 1) * @speed < (@length + truck_space) * 3600 <= result * @speed
+  claim 1 <= result <= 7300
+
+  ((@length + truck_space) * 3600).ceil_div(@speed)
+}
+
+// The seconds for which both ends are stopped after each turn.
+pub fn Job.clearance(self) -> Int { @crossing() + @margin }

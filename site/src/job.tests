@@ -1,0 +1,24 @@
+test "the lane has emptied once a truck's tail is out" {
+  // 875 ft at 36.67 ft/s takes 23.9 s.
+  expect Job {}.crossing() == 24
+  expect Job {}.clearance() == 29
+}
+
+test "a crossing is rounded up, unless it's exact" {
+  // 30 mph is 44 ft/s, so 880 ft takes just 20 s.
+  expect Job { length: 805 * foot, speed: 30 * mile }.crossing() == 20
+  expect Job { length: 805 * foot + 1, speed: 30 * mile }.crossing() == 21
+}
+
+test "trucks lengthen a queue" {
+  expect Job { truck_percent: 0 }.spacing() == 25 * foot
+  expect Job { truck_percent: 10 }.spacing() == 30 * foot
+  expect Job { truck_percent: 100 }.spacing() == 75 * foot
+}
+
+test "trucks and low speeds slow a queue down" {
+  expect Job { truck_percent: 0 }.headway_ms() == 1600 + 682
+  expect Job { truck_percent: 10 }.headway_ms() == 1690 + 819
+  expect Job { truck_percent: 100 }.headway_ms() == 2500 + 2046
+  expect Job { truck_percent: 0, speed: 5 * mile }.headway_ms() == 1600 + 3410
+}
