@@ -1,0 +1,72 @@
+// Chooses how long each end flows.
+import ./job { End, Job, hour_ms }
+
+// How long each end flows, in seconds.
+pub data Turns { a: Int, b: Int } where 10 <= a <= 900 and 10 <= b <= 900
+
+pub fn Turns.at(self, end: End) -> Int {
+  if end == :a { @a } else { @b }
+}
+
+pub fn Turns.are_allowed(self, job: Job) -> Bool {
+  job.shortest_turn <= @a <= job.longest_turn and job.shortest_turn <= @b <= job.longest_turn
+}
+
+// How much of each hour an end's traffic takes to pass its flagger.
+pub fn load_ms(job: Job, end: End) -> Int { job.volume(end) * job.headway_ms() }
+
+// Whether one turn lets through all that arrives at this end in a cycle.
+pub fn Turns.serve(self, job: Job, end: End) -> Bool {
+  cycle = @a + @b + 2 * job.clearance()
+  load_ms(job, end) * cycle <= (@at(end) - job.start_up) * hour_ms
+}
+
+pub fn Turns.keep_up(self, job: Job) -> Bool {
+  @are_allowed(job) and @serve(job, :a) and @serve(job, :b)
+}
+
+// The shortest turns that keep up with both ends, if any do. A second more for one end is a second
+// more of queuing at the other, so the two are raised until neither needs more.
+pub fn shortest(job: Job) -> Turns? {
+  claim if result is some(found) { found.keep_up(job) }
+  claim every other: Turns {
+    if other.keep_up(job) {
+      result is some(found) and found.a <= other.a and found.b <= other.b
+    }
+  }
+
+  var turns = Turns { a: job.shortest_turn, b: job.shortest_turn }
+  loop {
+    invariant turns.are_allowed(job)
+    invariant every other: Turns {
+      if other.keep_up(job) { turns.a <= other.a and turns.b <= other.b }
+    }
+
+    if not turns.serve(job, :a) {
+      if turns.a == job.longest_turn { return none }
+      turns.a += 1
+    } else if not turns.serve(job, :b) {
+      if turns.b == job.longest_turn { return none }
+      turns.b += 1
+    } else {
+      return turns
+    }
+  }
+}
+
+// The turns for when none keep up. The busier end gets the longest that's allowed, and the other
+// gets a share in proportion to its traffic.
+pub fn stretched(job: Job) -> Turns {
+  claim result.are_allowed(job)
+
+  Turns { a: share(job, :a), b: share(job, :b) }
+}
+
+fn share(job: Job, end: End) -> Int {
+  claim job.shortest_turn <= result <= job.longest_turn
+
+  (own, opposing) = (job.volume(end), job.volume(end.other()))
+  if own >= opposing { return job.longest_turn }
+  moving = ((job.longest_turn - job.start_up) * own).ceil_div(opposing)
+  max(job.start_up + moving, job.shortest_turn)
+}
