@@ -1,0 +1,118 @@
+// What a cycle means for the drivers at each end. Traffic is taken to arrive at an even rate.
+import ./cycle { Cycle }
+import ./job { End, Length, hour_ms }
+import ./turns { load_ms }
+
+// A queue that empties at every turn. Waits are in seconds, and `reach` is how far behind the
+// flagger the last vehicle stops.
+pub data Steady {
+  average_wait: Int,
+  longest_wait: Int,
+  vehicles: Int,
+  reach: Int,
+  surge_reach: Int,
+}
+
+// A queue at a closure that's over capacity. It has no waiting time, so none can be shown. The
+// quieter end may still keep up, and then its rates are zero.
+pub data Growth { vehicles_an_hour: Int, length_an_hour: Int, seconds_to_junction: Int? }
+
+pub type Outlook = steady(Steady) | overloaded(Growth)
+
+pub fn outlook(cycle: Cycle, end: End) -> Outlook {
+  // Neither end is given a waiting time if either has more traffic than it can pass.
+  claim (result is :overloaded(_)) == any at: End { cycle.job.volume(at) > capacity(cycle, at) }
+  claim if result is :overloaded(found) {
+    found.vehicles_an_hour == max(cycle.job.volume(end) - capacity(cycle, end), 0)
+  }
+
+  claim if result is :steady(found) { found.surge_reach == surge_reach(cycle, end) }
+
+  if cycle.keeps_up() { :steady(steady(cycle, end)) } else { :overloaded(growth(cycle, end)) }
+}
+
+// The seconds of each cycle in which vehicles pass this end's flagger.
+pub fn moving_seconds(cycle: Cycle, end: End) -> Int { cycle.turns.at(end) - cycle.job.start_up }
+
+fn held_seconds(cycle: Cycle, end: End) -> Int { cycle.seconds - moving_seconds(cycle, end) }
+
+// The most vehicles an hour that this end's turns can pass.
+pub fn capacity(cycle: Cycle, end: End) -> Int {
+  claim (cycle.job.volume(end) <= result) == cycle.turns.serve(cycle.job, end)
+
+  moving_seconds(cycle, end) * hour_ms / (cycle.job.headway_ms() * cycle.seconds)
+}
+
+// How many vehicles have to stop in each cycle. That's more than arrive while the end is held,
+// because others go on joining the back of the queue while its front moves off.
+pub fn stopped_vehicles(cycle: Cycle, end: End) -> Int {
+  require cycle.keeps_up()
+
+  arrivals = cycle.job.volume(end) * held_seconds(cycle, end) * 1000
+  arrivals.ceil_div(hour_ms - load_ms(cycle.job, end))
+}
+
+// How far back the queue reaches, with the allowance for surges.
+pub fn surge_reach(cycle: Cycle, end: End) -> Int {
+  require cycle.keeps_up()
+
+  reach = stopped_vehicles(cycle, end) * cycle.job.spacing()
+  (reach * (100 + cycle.job.surge_percent)).ceil_div(100)
+}
+
+fn steady(cycle: Cycle, end: End) -> Steady {
+  require cycle.keeps_up()
+
+  vehicles = stopped_vehicles(cycle, end)
+  Steady {
+    average_wait: average_wait(cycle, end),
+    longest_wait: held_seconds(cycle, end),
+    vehicles,
+    reach: vehicles * cycle.job.spacing(),
+    surge_reach: surge_reach(cycle, end),
+  }
+}
+
+// This is Webster's uniform delay, to the nearest second.
+fn average_wait(cycle: Cycle, end: End) -> Int {
+  require cycle.keeps_up()
+
+  held = held_seconds(cycle, end)
+  divisor = 2 * cycle.seconds * (hour_ms - load_ms(cycle.job, end))
+  (held * held * hour_ms + divisor / 2) / divisor
+}
+
+fn growth(cycle: Cycle, end: End) -> Growth {
+  vehicles_an_hour = max(cycle.job.volume(end) - capacity(cycle, end), 0)
+  Growth {
+    vehicles_an_hour,
+    length_an_hour: vehicles_an_hour * cycle.job.spacing(),
+    seconds_to_junction: seconds_to_junction(cycle, end),
+  }
+}
+
+// How long after this end is first held a vehicle has to stop in its junction, if one ever does.
+fn seconds_to_junction(cycle: Cycle, end: End) -> Int? {
+  job = cycle.job
+  junction = try job.junction(end)
+  if job.volume(end) == 0 { return none }
+
+  room = junction / job.spacing()
+  turn_count = try turns_until_overflow(cycle, end, room)
+  vehicles_ahead = turn_count * moving_seconds(cycle, end) * 1000 / job.headway_ms() + room
+  max(vehicles_ahead * 3600 / job.volume(end) - junction * 3600 / job.speed, 0)
+}
+
+// How many turns go by before more than `room` vehicles have to stop for the next. This is the sum
+// in `stopped_vehicles`, with what each turn leaves behind added in, and multiplied out so that it
+// stays in whole numbers.
+fn turns_until_overflow(cycle: Cycle, end: End, room: Int) -> Int? {
+  load = load_ms(cycle.job, end)
+  space = room * cycle.job.headway_ms() * (hour_ms - load)
+  first_queue = load * held_seconds(cycle, end) * 1000
+  left_each_turn = (load * cycle.seconds - moving_seconds(cycle, end) * hour_ms) * 1000
+
+  if first_queue > space { return 0 }
+  if left_each_turn <= 0 { return none }
+  (space - first_queue) / left_each_turn + 1
+}

@@ -1,0 +1,70 @@
+import ./job { Job, foot }
+
+test "waits and queues at a closure that keeps up" {
+  cycle = Cycle(Job {})
+
+  // End A is held for 91 s, in which 10.6 vehicles come. Its traffic needs 29.3% of the time, so
+  // 10.6 / 0.707 = 15.01 have to stop, and the average wait is 91² / (2 × 129 × 0.707) = 45.4 s.
+  expect outlook(cycle, :a) == :steady(Steady {
+    average_wait: 45,
+    longest_wait: 91,
+    vehicles: 16,
+    reach: 480 * foot,
+    surge_reach: 720 * foot,
+  })
+
+  expect outlook(cycle, :b) == :steady(Steady {
+    average_wait: 51,
+    longest_wait: 102,
+    vehicles: 11,
+    reach: 330 * foot,
+    surge_reach: 495 * foot,
+  })
+}
+
+test "an end with no traffic has no queue" {
+  expect stopped_vehicles(Cycle(Job { volume_b: 0 }), :b) == 0
+}
+
+test "over capacity, a queue grows by what its turns can't pass" {
+  cycle = Cycle(Job { volume_a: 900, volume_b: 600 })
+
+  // In each 359 s, end A moves for 177 s and end B for 118 s, at 2.509 s a vehicle.
+  expect (capacity(cycle, :a), capacity(cycle, :b)) == (707, 471)
+  expect outlook(cycle, :a) == :overloaded(Growth {
+    vehicles_an_hour: 193,
+    length_an_hour: 5790 * foot,
+    seconds_to_junction: none,
+  })
+}
+
+test "a quiet end gets no waiting time while the other is over capacity" {
+  cycle = Cycle(Job { volume_a: 1500, volume_b: 10, junction_b: 300 * foot })
+  expect outlook(cycle, :b)
+    == :overloaded(Growth { vehicles_an_hour: 0, length_an_hour: 0, seconds_to_junction: none })
+}
+
+test "a near junction is reached by the very first queue" {
+  // 33 vehicles fit. The next is due at the flagger after 132 s, and at the junction 27 s sooner.
+  cycle = Cycle(Job { volume_a: 900, volume_b: 600, junction_a: 1000 * foot })
+  expect seconds_to_junction(cycle, :a) == 105
+}
+
+test "a far junction is reached once enough has been left behind" {
+  // 200 vehicles fit. The first queue stops 122, and each later one 51.5 more, so the third
+  // overflows. By then 141 have gone through, and the 341st passes the junction at 1364 − 163 s.
+  cycle = Cycle(Job { volume_a: 900, volume_b: 600, junction_a: 6000 * foot })
+  expect seconds_to_junction(cycle, :a) == 1201
+}
+
+test "every job has an outlook that makes sense" (job: Job, end: End) {
+  cycle = Cycle(job)
+  match outlook(cycle, end) {
+    :steady(found) => {
+      expect 0 <= found.average_wait <= found.longest_wait < cycle.seconds
+      expect found.vehicles * 3600 >= job.volume(end) * found.longest_wait
+      expect found.reach <= found.surge_reach
+    }
+    :overloaded(found) => expect 0 <= found.vehicles_an_hour <= job.volume(end)
+  }
+}
