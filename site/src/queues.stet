@@ -1,6 +1,6 @@
 // What a cycle means for the drivers at each end. Traffic is taken to arrive at an even rate.
 import ./cycle { Cycle }
-import ./job { End, Length, hour_ms }
+import ./job { End, Job, Length, hour_ms }
 import ./turns { load_ms }
 
 // A queue that empties at every turn. Waits are in seconds, and `reach` is how far behind the
@@ -47,17 +47,36 @@ pub fn capacity(cycle: Cycle, end: End) -> Int {
 // because others go on joining the back of the queue while its front moves off.
 pub fn stopped_vehicles(cycle: Cycle, end: End) -> Int {
   require cycle.keeps_up()
+  claim never panics
+
+  // No more stop than arrive in one cycle.
+  claim result >= 0 and (result - 1) * 3600 < cycle.job.volume(end) * cycle.seconds
 
   arrivals = cycle.job.volume(end) * held_seconds(cycle, end) * 1000
-  arrivals.ceil_div(hour_ms - load_ms(cycle.job, end))
+  spare_ms = hour_ms - load_ms(cycle.job, end)
+  prove spare_ms > 0 and held_seconds(cycle, end) * hour_ms <= cycle.seconds * spare_ms
+  prove arrivals * 3600 <= cycle.job.volume(end) * cycle.seconds * spare_ms
+  arrivals.ceil_div(spare_ms)
 }
 
 // How far back the queue reaches, with the allowance for surges.
 pub fn surge_reach(cycle: Cycle, end: End) -> Int {
   require cycle.keeps_up()
+  claim never panics
 
   reach = stopped_vehicles(cycle, end) * cycle.job.spacing()
   (reach * (100 + cycle.job.surge_percent)).ceil_div(100)
+}
+
+// With the same traffic, an end that's held for less time has no longer a queue.
+pub proof fn shorter_hold_shortens_queue(short: Cycle, long: Cycle, end: End) {
+  require short.keeps_up() and long.keeps_up()
+  require short.job == Job { ..long.job, length: short.job.length }
+  require short.seconds - short.turns.at(end) <= long.seconds - long.turns.at(end)
+  claim surge_reach(short, end) <= surge_reach(long, end)
+
+  prove load_ms(short.job, end) == load_ms(long.job, end)
+  prove stopped_vehicles(short, end) <= stopped_vehicles(long, end)
 }
 
 fn steady(cycle: Cycle, end: End) -> Steady {

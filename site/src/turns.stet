@@ -28,6 +28,8 @@ pub fn Turns.keep_up(self, job: Job) -> Bool {
 // The shortest turns that keep up with both ends, if any do. A second more for one end is a second
 // more of queuing at the other, so the two are raised until neither needs more.
 pub fn shortest(job: Job) -> Turns? {
+  claim never panics
+  claim terminates
   claim if result is some(found) { found.keep_up(job) }
   claim every other: Turns {
     if other.keep_up(job) {
@@ -37,6 +39,7 @@ pub fn shortest(job: Job) -> Turns? {
 
   var turns = Turns { a: job.shortest_turn, b: job.shortest_turn }
   loop {
+    decreases 2 * job.longest_turn - turns.a - turns.b
     invariant turns.are_allowed(job)
     invariant every other: Turns {
       if other.keep_up(job) { turns.a <= other.a and turns.b <= other.b }
