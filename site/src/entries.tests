@@ -1,0 +1,46 @@
+import ./job { foot, kilometer, meter }
+
+test "figures are read in the chosen units" {
+  expect Field.length.entered(Job {}, :us, " 1,250 ") == Job { length: 1250 * foot }
+  expect Field.length.entered(Job {}, :metric, "304.80") == Job { length: 1000 * foot }
+  expect Field.speed.entered(Job {}, :metric, "40.") == Job { speed: 40 * kilometer }
+  expect Field.car_gap.entered(Job {}, :us, ".9") == Job { car_gap: 9 }
+}
+
+test "what isn't plainly a number is refused" {
+  text = each("", ".", "-5", "+5", "1e3", "1,5", "1.500", "12,34", ",100", "4 5", "1.2.3", "many")
+  expect Field.volume_a.entered(Job {}, :us, text) is none
+  expect Field.length.entered(Job {}, :metric, text) is none
+}
+
+test "a huge number is refused" {
+  expect Field.speed.entered(Job {}, :us, "9".repeat(each(3..30))) is none
+}
+
+test "a fraction isn't rounded away" {
+  expect Field.margin.entered(Job {}, :us, "2.5") is none
+  expect Field.car_gap.entered(Job {}, :us, "1.25") is none
+}
+
+test "a blank junction means that there's none" {
+  job = Job { junction_a: 50 * meter, junction_b: 60 * meter }
+  expect Field.junction_a.entered(job, :us, " ") == Job { junction_b: 60 * meter }
+  expect Field.junction_b.entered(job, :us, "") == Job { junction_a: 50 * meter }
+}
+
+test "each field takes the range that its advice gives, and changes nothing else" {
+  (field, units) = (Field.all[each(0..Field.all.size)], each(Units.us, Units.metric))
+  [_, low, _, high, ..] = advice(field, units).words().list() else panic("advice has a range")
+  for text in [low, high] {
+    job = field.entered(Job {}, units, text) else panic("{text} was refused")
+    expect field.written(job, units) == text
+    expect Field.all.all(other => other == field or other.amount(job) == other.amount(Job {}))
+  }
+
+  highest = read_amount(high, 1) else panic("the range ends at a whole number")
+  expect field.entered(Job {}, units, "{highest + 1}") is none
+}
+
+test "no text makes a field panic" (field: Field, units: Units, text: Text) {
+  _ = field.entered(Job {}, units, text)
+}

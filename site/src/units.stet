@@ -1,0 +1,45 @@
+// How distances and times are written.
+import ./job { foot, kilometer, meter, mile }
+
+pub table Units | label: Str | length: Int | length_name: Str | speed: Int | speed_name: Str {
+  us            | "Feet"     | foot        | "ft"             | mile       | "mph"
+  metric        | "Meters"   | meter       | "m"              | kilometer  | "km/h"
+}
+
+// A distance that was entered, which may have a tenth.
+pub fn Units.exactly(self, distance: Int) -> Text {
+  "{in_tenths(distance, @length)} {@length_name}"
+}
+
+// A queue is never shown shorter than it is.
+pub fn Units.rounded_up(self, distance: Int) -> Text {
+  "{distance.ceil_div(@length).with_commas()} {@length_name}"
+}
+
+// The room that's left is never shown longer than it is.
+pub fn Units.rounded_down(self, distance: Int) -> Text {
+  "{(distance / @length).with_commas()} {@length_name}"
+}
+
+// An amount to the nearest tenth of a unit, as in "1,250" or "243.8".
+pub fn in_tenths(amount: Int, unit: Int) -> Text {
+  tenths = (amount * 10 + unit / 2) / unit
+  whole = (tenths / 10).with_commas()
+  if tenths % 10 == 0 { whole } else { "{whole}.{tenths % 10}" }
+}
+
+// A time as a stopwatch shows it.
+pub fn stopwatch(seconds: Int) -> Text { "{seconds / 60}:{(seconds % 60).zero_pad(2)}" }
+
+pub fn duration(seconds: Int) -> Text {
+  (minutes, rest) = (seconds / 60, seconds % 60)
+  if minutes == 0 { return "{rest} s" }
+  if rest == 0 { "{minutes} min" } else { "{minutes} min {rest} s" }
+}
+
+expect Units.metric.exactly(800 * foot) == "243.8 m"
+expect Units.us.exactly(500 * meter) == "1,640.4 ft"
+expect Units.metric.rounded_up(480 * foot) == "147 m"
+expect Units.metric.rounded_down(800 * foot) == "243 m"
+expect [stopwatch(5), stopwatch(129)] == ["0:05", "2:09"]
+expect [duration(59), duration(60), duration(91)] == ["59 s", "1 min", "1 min 31 s"]
