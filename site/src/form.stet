@@ -1,0 +1,73 @@
+// The fields in which a job is entered.
+import ./entries { Field, advice }
+import ./job { End }
+import ./units { Units }
+import ./worksheet
+
+const assumptions: List<Field> = [
+  :margin, :surge, :shortest_turn, :longest_turn, :car_gap, :truck_gap, :start_up,
+]
+
+pub view JobForm() {
+  <form class="panel" aria-label="The job" on.submit={}>
+    <fieldset>
+      <legend>"The closure"</legend>
+      <Entry field={:length}/>
+      <Entry field={:speed}/>
+      <small class="hint">
+        "Measure from flagger to flagger, and use the slowest vehicle’s speed."
+      </small>
+    </fieldset>
+    <fieldset>
+      <legend>"The traffic"</legend>
+      for end in End.all { <Entry field={Field.volume(end)}/> }
+      <Entry field={:trucks}/>
+    </fieldset>
+    <fieldset>
+      <legend>"Nearby junctions"</legend>
+      for end in End.all { <Entry field={Field.junction(end)} placeholder="None"/> }
+      <small class="hint">"Measure back from the flagger. Leave it blank if there’s none."</small>
+    </fieldset>
+    <details>
+      <summary>"Assumptions"</summary>
+      <fieldset aria-label="Assumed figures">
+        for field in assumptions { <Entry field={field}/> }
+      </fieldset>
+    </details>
+  </form>
+}
+
+view Entry(field: Field, placeholder: Str = "") {
+  live is_wrong = worksheet.mistakes.has(field)
+
+  <label>
+    {field.label}
+    <span class="input">
+      <input
+        id="field-{field.name}"
+        inputmode="decimal"
+        autocomplete="off"
+        placeholder={placeholder}
+        aria-label={field.label}
+        aria-invalid={@is_wrong}
+        aria-describedby="unit-{field.name} advice-{field.name}"
+        value={worksheet.text_of(field)}
+        on.input={worksheet.enter(field, value)}
+      />
+      <span id="unit-{field.name}" class="unit">{field.unit_name(worksheet.shown_units)}</span>
+    </span>
+    if @is_wrong {
+      <small id="advice-{field.name}" class="danger">{advice(field, worksheet.shown_units)}</small>
+    }
+  </label>
+}
+
+pub view UnitSwitch() {
+  <div class="segmented" role="group" aria-label="Units">
+    for choice in Units.all {
+      <button aria-pressed={choice == worksheet.shown_units} on.click={worksheet.show_in(choice)}>
+        {choice.label}
+      </button>
+    }
+  </div>
+}

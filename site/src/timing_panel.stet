@@ -1,0 +1,86 @@
+// The cycle as a bar, and as a table for the flaggers to follow.
+import fields
+import extra/data_table
+import ./cycle { Cycle, Phase, Span }
+import ./job { End }
+import ./units { duration, stopwatch }
+
+pub fn phase_name(phase: Phase) -> Text {
+  match phase {
+    :flowing(end) => "{end.letter} flows"
+    :clearing(_) => "Lane empties"
+  }
+}
+
+pub fn paddle(phase: Phase, end: End) -> Str {
+  if phase == :flowing(end) { "SLOW" } else { "STOP" }
+}
+
+pub view CycleBar(plan: Cycle) {
+  <section class="panel" id="timing">
+    <header>
+      <h2>"Flagging times"</h2>
+      <p>"One cycle takes " <strong>"{plan.seconds} s"</strong> " ({stopwatch(plan.seconds)})"</p>
+    </header>
+    <div class="bar" aria-hidden="true">
+      for i, span in plan.spans() key i {
+        <div class={tone(span.phase)} style.flex-grow={span.seconds}></div>
+      }
+    </div>
+    <dl class="figures phases">
+      for i, span in plan.spans() key i {
+        <div class={tone(span.phase)}>
+          <dt>{phase_name(span.phase)}</dt><dd>"{span.seconds} s"</dd>
+        </div>
+      }
+    </dl>
+    <p class="note">
+      "The lane takes {plan.job.crossing()} s to empty, and both ends stay stopped for "
+      "{plan.job.margin} s more as a safety margin."
+    </p>
+  </section>
+}
+
+table tone(phase: Phase) -> Literal {
+  :flowing(:a) => "end-a"
+  :flowing(:b) => "end-b"
+  :clearing(_) => "all-stopped"
+}
+
+data Step { start: Text, finish: Text, phase: Text, a: Text, b: Text }
+Step is fields.Fields
+
+fn step(span: Span) -> Step {
+  Step {
+    start: stopwatch(span.start),
+    finish: stopwatch(span.finish()),
+    phase: phase_name(span.phase),
+    a: paddle(span.phase, :a),
+    b: paddle(span.phase, :b),
+  }
+}
+
+pub view FlaggerCard(plan: Cycle) {
+  live columns = [
+    data_table.column("phase", "Phase", sortable: false),
+    data_table.column("start", "From", sortable: false),
+    data_table.column("finish", "Until", sortable: false),
+    data_table.column("a", "A shows", sortable: false),
+    data_table.column("b", "B shows", sortable: false),
+  ]
+  live steps = data_table.table(plan.spans().map(step), row => row.start, @columns)
+
+  <section class="panel" id="card">
+    <header><h2>"The flaggers’ card"</h2><p>"Start a stopwatch as A turns to SLOW"</p></header>
+    <data_table.Table table={@steps} label="Phases" cards={false}>
+      view cell(row, field) {
+        text = @steps.cell_text(row, field)
+        <span class.slow={text == "SLOW"} class.stop={text == "STOP"}>{text}</span>
+      }
+    </data_table.Table>
+    <p class="note">
+      <strong>"Never release traffic by the clock alone. "</strong>
+      "Wait until the last vehicle from the other end has come out."
+    </p>
+  </section>
+}

@@ -1,0 +1,36 @@
+// What the person has entered, and the plan that follows from it.
+import ./cycle { Cycle }
+import ./entries { Field }
+import ./job { Job, foot }
+import ./units { Units }
+
+const example = Job { junction_a: 1000 * foot }
+
+// The last figure that could be read from each field.
+pub var current = example
+pub var shown_units = Units.us
+
+// A field that has been typed in keeps its text, even if that's half finished.
+var typed = Map<Field, Text>()
+
+pub live plan = Cycle(@current)
+
+pub live mistakes = Field.all.filter(
+  field => @typed.get(field) is some(text) and field.entered(@current, @shown_units, text) is none
+)
+
+pub fn text_of(field: Field) -> Text {
+  @typed.get(field) else field.written(@current, @shown_units)
+}
+
+pub fn enter(field: Field, text: Str) {
+  @typed[field] = text
+  if field.entered(@current, @shown_units, text) is some(changed) { @current = changed }
+}
+
+// The job itself doesn't change, so switching back and forth never alters an answer.
+pub fn show_in(chosen: Units) {
+  if chosen == @shown_units { return }
+  @shown_units = chosen
+  @typed.retain((field, _) => field.kind != :distance and field.kind != :speed)
+}
