@@ -1,6 +1,6 @@
 @import "stet/look";
 
-@palette { color: #e8690b; gray: warm; buttons: ink }
+@palette { color: #e8690b; gray: neutral; buttons: ink }
 
 :root {
   --radius: 0.5rem;
@@ -82,4 +82,4 @@ body { background: light-dark(#f3f1ec, #141414); }
 .answers { position: relative; }
 .unfinished { position: absolute; inset: 0 0 auto; z-index: 1; border-color: var(--bad); font-weight: 700; }
 .outdated { opacity: 0.5; }
-.outdated .panel > * { visibility: hidden; }
+.outdated .panel > *, .outdated .verdict { visibility: hidden; }

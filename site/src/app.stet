@@ -1,9 +1,25 @@
 import icons { Icon }
 import ./form { JobForm, UnitSwitch }
+import ./queue_panel { Queues, Verdict }
 import ./timing_panel { CycleBar, FlaggerCard }
 import ./worksheet
 
 view Page() {
+  <div>
+    <Masthead/>
+    <main class="worksheet">
+      <JobForm/>
+      <div class="answers">
+        if worksheet.mistakes.first() is some(field) {
+          <p class="panel unfinished" role="status">"Check “{field.label}” to see the plan."</p>
+        }
+        <Results/>
+      </div>
+    </main>
+  </div>
+}
+
+view Masthead() {
   <header class="masthead dark">
     <span class="sign"><Icon name={icons.arrow_down_up}/></span>
     <hgroup>
@@ -12,22 +28,15 @@ view Page() {
     </hgroup>
     <div class="row tools"><UnitSwitch/></div>
   </header>
-  <main class="worksheet">
-    <JobForm/>
-    <div class="answers">
-      if worksheet.mistakes.first() is some(field) {
-        <p class="panel unfinished" role="status">"Check “{field.label}” to see the plan."</p>
-      }
-      <Results/>
-    </div>
-  </main>
 }
 
 // While a field can't be read, the plan is for some earlier figure, so nobody may see it. Its
 // panels keep their places, or the page would jump about as a number is typed.
 view Results() {
   <div class="results" class.outdated={not worksheet.mistakes.is_empty()}>
+    <Verdict plan={worksheet.plan}/>
     <CycleBar plan={worksheet.plan}/>
+    <Queues plan={worksheet.plan} units={worksheet.shown_units}/>
     <FlaggerCard plan={worksheet.plan}/>
   </div>
 }

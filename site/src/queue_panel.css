@@ -1,0 +1,20 @@
+.verdict {
+  --tone: var(--good);
+  display: flex;
+  align-items: center;
+  gap: 0.7rem;
+  padding: 0.7rem 1.15rem;
+  border: 1px solid color-mix(in srgb, var(--tone) 35%, var(--card));
+  border-radius: 0.75rem;
+  background: color-mix(in srgb, var(--tone) 9%, var(--card));
+  color: var(--tone);
+}
+
+.verdict.bad { --tone: var(--bad); }
+.verdict :global(svg) { flex: none; width: 1.4rem; height: 1.4rem; }
+.verdict p { margin: 0; color: var(--foreground); }
+.verdict strong { color: var(--tone); }
+
+.ends { display: grid; grid-template-columns: repeat(auto-fit, minmax(min(19rem, 100%), 1fr)); gap: 1rem; }
+.ends h2 { color: var(--end); }
+.ends .bad { color: var(--bad); }

@@ -1,0 +1,115 @@
+// Whether the closure works, and what the drivers at each end can expect.
+import icons { Icon }
+import ./cycle { Cycle }
+import ./job { End }
+import ./limit
+import ./queues { Growth, Steady }
+import ./units { Units, duration }
+
+pub view Verdict(plan: Cycle) {
+  live obstacle = limit.obstacle(plan)
+
+  <div class="verdict" class.bad={@obstacle is not none} role="status">
+    <Icon name={if @obstacle is none { icons.circle_check } else { icons.triangle_alert }}/>
+    <p>
+      match @obstacle {
+        none => {
+          <strong>"This closure keeps up. "</strong>
+          "Both queues empty at every turn."
+        }
+        some(:junction(_)) => {
+          blocked = End.all.filter(end => limit.blocks_junction(plan, end)).map(end => end.letter)
+          <strong>
+            "The queue can block the junction behind {blocked.join(" and behind ")}. "
+          </strong>
+          "Both queues still empty at every turn."
+        }
+        some(:capacity) => {
+          <strong>"Demand exceeds capacity. "</strong>
+          "No turns of up to {plan.job.longest_turn} s keep up, so there’s no steady waiting time."
+        }
+      }
+    </p>
+  </div>
+}
+
+pub view Queues(plan: Cycle, units: Units) {
+  <div class="ends">
+    for end in End.all {
+      <section class="panel end-{end.name}" id="queue-{end.name}">
+        <header>
+          <h2>"Queue at {end.letter}"</h2>
+          <p>"{plan.job.volume(end).with_commas()} veh/h arrive"</p>
+        </header>
+        if plan.job.volume(end) == 0 {
+          <p class="note">"No traffic comes from this end, so nobody waits."</p>
+        } else {
+          match queues.outlook(plan, end) {
+            :steady(queue) => <SteadyQueue plan={plan} end={end} queue={queue} units={units}/>
+            :overloaded(growth) => <GrowingQueue
+              plan={plan}
+              end={end}
+              growth={growth}
+              units={units}
+            />
+          }
+        }
+      </section>
+    }
+  </div>
+}
+
+view SteadyQueue(plan: Cycle, end: End, queue: Steady, units: Units) {
+  <dl class="figures">
+    <div><dt>"Average wait"</dt><dd>{duration(queue.average_wait)}</dd></div>
+    <div><dt>"Longest wait"</dt><dd>{duration(queue.longest_wait)}</dd></div>
+    <div><dt>"Queue length"</dt><dd>{units.rounded_up(queue.reach)}</dd></div>
+  </dl>
+  <p class="note">
+    "That’s {queue.vehicles.with_noun("vehicle", "vehicles")}. "
+    "Allow {units.rounded_up(queue.surge_reach)} for a surge"
+    if plan.job.junction(end) is some(junction) {
+      ", which is "
+      if limit.blocks_junction(plan, end) {
+        <strong class="bad">
+          "{units.rounded_up(queue.surge_reach - junction)} past the junction"
+        </strong>
+      } else {
+        <strong>"{units.rounded_down(junction - queue.surge_reach)} short of the junction"</strong>
+      }
+    }
+    "."
+  </p>
+}
+
+view GrowingQueue(plan: Cycle, end: End, growth: Growth, units: Units) {
+  <dl class="figures">
+    <div>
+      <dt>"Its turns can pass"</dt><dd>"{queues.capacity(plan, end).with_commas()} veh/h"</dd>
+    </div>
+    <div>
+      <dt>"Queue grows by"</dt>
+      <dd class.bad={growth.vehicles_an_hour > 0}>
+        "{growth.vehicles_an_hour.with_commas()} veh/h"
+      </dd>
+    </div>
+  </dl>
+  <p class="note">
+    if growth.vehicles_an_hour == 0 {
+      "This end keeps up, but the other doesn’t."
+    } else {
+      "That’s {units.rounded_up(growth.length_an_hour)} more standing traffic every hour."
+    }
+    if growth.seconds_to_junction is some(seconds) {
+      <strong class="bad">" It reaches the junction in {roughly(seconds)}."</strong>
+    }
+  </p>
+}
+
+// Rounds down, so that nobody counts on more time than there is.
+fn roughly(seconds: Int) -> Text {
+  if seconds < 60 { return "under a minute" }
+  if seconds < 2 * 3600 { "about {seconds / 60} min" } else { "about {seconds / 3600} hours" }
+}
+
+expect [59, 7199, 7200].map(roughly) == ["under a minute", "about 119 min", "about 2 hours"]

@@ -1,0 +1,63 @@
+import test_tabs { css, open_tab }
+
+with test_tabs
+
+test "each end shows its own waits and queue" {
+  tab = open_tab("/")
+  expect tab.is_visible("This closure keeps up.")
+  expect tab.texts(css("#queue-a dt")) == ["Average wait", "Longest wait", "Queue length"]
+  expect tab.texts(css("#queue-a dd")) == ["45 s", "1 min 31 s", "480 ft"]
+  expect tab.texts(css("#queue-b dd")) == ["51 s", "1 min 42 s", "330 ft"]
+  expect tab.texts(css(".ends .note")) == [
+    "That’s 16 vehicles. Allow 720 ft for a surge, which is 280 ft short of the junction.",
+    "That’s 11 vehicles. Allow 495 ft for a surge.",
+  ]
+
+  tab.click("Meters")
+  expect tab.texts(css("#queue-a dd")) == ["45 s", "1 min 31 s", "147 m"]
+}
+
+test "each junction that can be blocked is named" {
+  tab = open_tab("/")
+  tab.type("Junction behind B", "400")
+  expect tab.is_visible("The queue can block the junction behind B.")
+  expect tab.texts(css("#queue-b strong")) == ["95 ft past the junction"]
+
+  tab.type("Junction behind A", "719")
+  expect tab.is_visible("The queue can block the junction behind A and behind B.")
+}
+
+test "over capacity, the page gives the growth and no waiting time" {
+  tab = open_tab("/")
+  tab.type("Traffic from A", "900")
+  tab.type("Traffic from B", "600")
+  expect tab.is_visible("Demand exceeds capacity.")
+  expect tab.texts(css("#queue-a dd")) == ["707 veh/h", "193 veh/h"]
+  expect tab.texts(css("#queue-b dd")) == ["471 veh/h", "129 veh/h"]
+  expect tab.texts(css(".ends .note")) == [
+    "That’s 5,790 ft more standing traffic every hour. It reaches the junction in about 1 min.",
+    "That’s 3,870 ft more standing traffic every hour.",
+  ]
+  expect not tab.has_text(css(".ends"), "wait")
+}
+
+test "a quiet end has no waiting time either, while the other is over capacity" {
+  tab = open_tab("/")
+  tab.type("Traffic from A", "1500")
+  tab.type("Traffic from B", "10")
+  expect tab.texts(css("#queue-b .note")) == ["This end keeps up, but the other doesn’t."]
+  expect not tab.has_text(css(".ends"), "wait")
+}
+
+test "an end with no traffic has no figures" {
+  tab = open_tab("/")
+  tab.type("Traffic from B", "0")
+  expect tab.is_visible("No traffic comes from this end, so nobody waits.")
+  expect tab.count(css("#queue-b dd")) == 0
+}
+
+test "there's no verdict while a field is wrong" {
+  tab = open_tab("/")
+  tab.type("Traffic from A", "9000")
+  expect not tab.is_visible("This closure keeps up.")
+}
