@@ -118,8 +118,8 @@ fn seconds_to_junction(cycle: Cycle, end: End) -> Int? {
 
   room = junction / job.spacing()
   turn_count = try turns_until_overflow(cycle, end, room)
-  vehicles_ahead = turn_count * moving_seconds(cycle, end) * 1000 / job.headway_ms() + room
-  max(vehicles_ahead * 3600 / job.volume(end) - junction * 3600 / job.speed, 0)
+  gone_through = (turn_count * moving_seconds(cycle, end) * 1000).ceil_div(job.headway_ms())
+  max((gone_through + room) * 3600 / job.volume(end) - junction * 3600 / job.speed, 0)
 }
 
 // How many turns go by before more than `room` vehicles have to stop for the next. This is the sum

@@ -52,9 +52,9 @@ test "a near junction is reached by the very first queue" {
 
 test "a far junction is reached once enough has been left behind" {
   // 200 vehicles fit. The first queue stops 122, and each later one 51.5 more, so the third
-  // overflows. By then 141 have gone through, and the 341st passes the junction at 1364 − 163 s.
+  // overflows. By then 142 have gone through, and the 342nd passes the junction at 1368 − 163 s.
   cycle = Cycle(Job { volume_a: 900, volume_b: 600, junction_a: 6000 * foot })
-  expect seconds_to_junction(cycle, :a) == 1201
+  expect seconds_to_junction(cycle, :a) == 1205
 }
 
 test "every job has an outlook that makes sense" (job: Job, end: End) {
