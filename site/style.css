@@ -15,7 +15,7 @@ body { background: light-dark(#f3f1ec, #141414); }
 
 /* Each end keeps its color everywhere on the page. */
 .end-a { --end: light-dark(#1565c0, #6db3ff); }
-.end-b { --end: light-dark(#b85c00, #ffb257); }
+.end-b { --end: light-dark(#9a2f9e, #e79aea); }
 
 .masthead, .worksheet { padding-inline: max(1rem, 50% - 41rem); }
 
@@ -83,3 +83,20 @@ body { background: light-dark(#f3f1ec, #141414); }
 .unfinished { position: absolute; inset: 0 0 auto; z-index: 1; border-color: var(--bad); font-weight: 700; }
 .outdated { opacity: 0.5; }
 .outdated .panel > *, .outdated .verdict { visibility: hidden; }
+
+/* A plot is an SVG that stretches, with labels in HTML so that they don't. */
+.axes { padding: 0 0.5rem 1.5rem 2.6rem; }
+.plot { position: relative; }
+.plot > svg { display: block; width: 100%; height: 100%; outline: 1px solid var(--border); fill: none; }
+.plot path { vector-effect: non-scaling-stroke; }
+.plot .grid { stroke: var(--border); }
+
+.tick { position: absolute; color: var(--muted-foreground); font-size: 0.72rem; white-space: nowrap; }
+.tick.left { right: calc(100% + 0.4rem); translate: 0 -50%; }
+.tick.below { top: calc(100% + 0.3rem); translate: -50% 0; }
+
+.legend { display: flex; flex-wrap: wrap; gap: 0.2rem 1.1rem; margin: 0; padding: 0; color: var(--muted-foreground); font-size: 0.8rem; }
+.legend li { display: flex; align-items: center; gap: 0.4rem; margin: 0; }
+:where(.legend) li::before { content: ""; width: 1.3rem; border-top: 2px solid var(--end, currentColor); }
+.key-dotted::before { border-top-style: dotted; }
+.key-dashed::before { border-top-style: dashed; }

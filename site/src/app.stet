@@ -2,6 +2,7 @@ import icons { Icon }
 import ./form { JobForm, UnitSwitch }
 import ./queue_panel { Queues, Verdict }
 import ./timing_panel { CycleBar, FlaggerCard }
+import ./traffic_panel { TrafficPanel }
 import ./worksheet
 
 view Page() {
@@ -37,6 +38,7 @@ view Results() {
     <Verdict plan={worksheet.plan}/>
     <CycleBar plan={worksheet.plan}/>
     <Queues plan={worksheet.plan} units={worksheet.shown_units}/>
+    <TrafficPanel plan={worksheet.plan} units={worksheet.shown_units}/>
     <FlaggerCard plan={worksheet.plan}/>
   </div>
 }

@@ -17,9 +17,19 @@ data Leader { number: Int, entered_ms: Int }
 
 pub fn travel_ms(job: Job, distance: Int) -> Int { distance * hour_ms / job.speed }
 
+fn traveled(job: Job, time_ms: Int) -> Int { job.speed / 3600 * time_ms / 1000 }
+
 // Spreads the trucks evenly through the traffic.
 pub fn Trip.is_truck(self, job: Job) -> Bool {
   (@number + 5) * job.truck_percent % 100 < job.truck_percent
+}
+
+// How far past its flagger the vehicle's front is.
+pub fn Trip.position(self, job: Job, time_ms: Int) -> Int {
+  match @stops.first_where(stop => time_ms <= stop.until_ms) {
+    some(next) => -next.behind_flagger - traveled(job, max(next.from_ms - time_ms, 0))
+    none => traveled(job, time_ms - @entered_ms)
+  }
 }
 
 // The trips start from an empty queue, as this end's last turn before time zero finishes.
