@@ -69,7 +69,7 @@ body { background: light-dark(#f3f1ec, #141414); }
   background: var(--card);
 }
 
-.panel > header { display: flex; flex-wrap: wrap; align-items: baseline; justify-content: space-between; gap: 0.2rem 1rem; }
+.panel > header { display: flex; flex-wrap: wrap; align-items: center; justify-content: space-between; gap: 0.2rem 1rem; }
 .panel h2 { margin: 0; font-size: 1.05rem; font-weight: 700; }
 .panel p { margin: 0; }
 .panel > header p, .note { color: var(--muted-foreground); font-size: 0.875rem; }

@@ -1,22 +1,23 @@
 // The stretch of road and time that's drawn, and where each thing falls in it. End A is on the
 // left, and time runs down.
 import ./cycle { Cycle }
-import ./job { End, Job, truck_space }
+import ./job { End, hour_ms, max_length, truck_space }
 import ./plot { Point, percent }
 import ./queues
 import ./trips { Trip, travel_ms }
 
 // With more vehicles than these from one end, only some of them are followed or given a line.
 const most_followed = 900
-const most_lines = 90
+const most_lines = 110
 
 // The traffic from one end, and how much of the road behind its flagger is in view.
-pub data Approach { end: End, extent: Int, trips: List<Trip>, stride: Int }
+pub data Approach { extent: Int, trips: List<Trip> }
 
 pub data Scene {
   cycle: Cycle,
   start_ms: Int,
   span_ms: Int,
+  stride: Int,
   line_stride: Int,
   a: Approach,
   b: Approach,
@@ -25,37 +26,40 @@ pub data Scene {
 // A steady closure is shown once it's under way. One that's over capacity is shown from the start,
 // and for longer, so that its queues can be seen to grow.
 pub fn Scene.new(cycle: Cycle) -> Scene {
-  cycle_ms = cycle.seconds * 1000
-  finish_ms = 3 * cycle_ms
-  start_ms = if cycle.keeps_up() { cycle_ms } else { 0 }
-  vehicles = max(cycle.job.volume_a, cycle.job.volume_b) * (finish_ms - start_ms) / job.hour_ms + 1
+  finish_ms = 3 * cycle.seconds * 1000
+  start_ms = if cycle.keeps_up() { cycle.seconds * 1000 } else { 0 }
+  (extent_a, extent_b) = (extent(cycle, :a, finish_ms), extent(cycle, :b, finish_ms))
+
+  // A vehicle comes into view well before it's due at its flagger.
+  until_ms = finish_ms + travel_ms(cycle.job, max(extent_a, extent_b))
+  vehicles = max(cycle.job.volume_a, cycle.job.volume_b) * (until_ms - start_ms) / hour_ms + 1
   stride = vehicles.ceil_div(most_followed)
   Scene {
     cycle,
     start_ms,
     span_ms: finish_ms - start_ms,
+    stride,
     line_stride: stride * vehicles.ceil_div(stride * most_lines),
-    a: approach(cycle, :a, finish_ms, stride),
-    b: approach(cycle, :b, finish_ms, stride),
+    a: Approach { extent: extent_a, trips: trips.follow(cycle, :a, until_ms, stride: stride) },
+    b: Approach { extent: extent_b, trips: trips.follow(cycle, :b, until_ms, stride: stride) },
   }
 }
 
-fn approach(cycle: Cycle, end: End, finish_ms: Int, stride: Int) -> Approach {
-  needed = max(furthest_back(cycle, end, finish_ms, stride), cycle.job.length / 4) + truck_space
+fn extent(cycle: Cycle, end: End, finish_ms: Int) -> Int {
+  needed = max(furthest_back(cycle, end, finish_ms), cycle.job.length / 4) + truck_space
 
   // A junction that's far beyond the queue would squeeze everything else, so it's left out.
   junction = cycle.job.junction(end) else 0
   shown = if junction <= 3 * needed { max(junction, needed) } else { needed }
-  extent = shown + shown / 8
-  until_ms = finish_ms + travel_ms(cycle.job, extent)
-  Approach { end, extent, trips: trips.follow(cycle, end, until_ms, stride: stride), stride }
+  shown + shown / 8
 }
 
-fn furthest_back(cycle: Cycle, end: End, finish_ms: Int, stride: Int) -> Int {
+// A queue that keeps growing may run off the edge.
+fn furthest_back(cycle: Cycle, end: End, finish_ms: Int) -> Int {
   if cycle.keeps_up() { return queues.surge_reach(cycle, end) }
-  first_stops = trips.follow(cycle, end, finish_ms, stride: stride)
-    .filter_map(trip => trip.stops.first()?.behind_flagger)
-  first_stops.max() else 0
+  sample = trips.follow(cycle, end, finish_ms, stride: cycle.job.volume(end) / 100 + 1)
+  furthest = sample.filter_map(trip => trip.stops.first()?.behind_flagger).max() else 0
+  min(furthest, max_length)
 }
 
 pub fn Scene.approach(self, end: End) -> read Approach {
@@ -79,6 +83,27 @@ fn Scene.point(self, end: End, distance: Int, time_ms: Int) -> Point {
 pub fn Scene.junction(self, end: End) -> F64? {
   distance = try @cycle.job.junction(end)
   if distance <= @approach(end).extent { @across(end, -distance) } else { none }
+}
+
+// `along` is 0 where the vehicle enters the closure, and 1 where it leaves.
+pub data Vehicle { key number: Int, is_truck: Bool, left: F64, width: F64, along: F64 }
+
+// The vehicles from one end that are in view. Each has the average space, and a truck fills more of
+// it.
+pub fn Scene.vehicles(self, end: End, time_ms: Int) -> List<Vehicle> {
+  space = percent(@cycle.job.spacing(), @width())
+  var found = List<Vehicle>()
+  for trip in @approach(end).trips {
+    position = trip.position(@cycle.job, time_ms)
+    is_truck = trip.is_truck(@cycle.job)
+    width = space * if is_truck { 0.92 } else { 0.8 }
+    left = @across(end, position) - if end == :a { width } else { 0.0 }
+    if left <= -width or left >= 100.0 { continue }
+    along = F64(position) / F64(@cycle.job.length)
+    found.push(Vehicle { number: trip.number, is_truck, left, width, along })
+  }
+
+  found
 }
 
 // The times at which each of an end's turns starts and finishes.
@@ -111,11 +136,11 @@ pub fn Scene.bands(self, end: End) -> Text {
 
 // The road that an end's stopped vehicles take up, as a path.
 pub fn Scene.standing(self, end: End) -> Text {
-  depth = @approach(end).stride * @cycle.job.spacing()
+  depth = @stride * @cycle.job.spacing()
   var path = ""
   for trip in @approach(end).trips {
     for stop in trip.stops {
-      if stop.until_ms <= @start_ms { continue }
+      if stop.until_ms <= @start_ms or stop.from_ms >= @start_ms + @span_ms { continue }
       (front, back) = (-stop.behind_flagger, -stop.behind_flagger - depth)
       path.add(plot.shape([
         @point(end, front, stop.from_ms),
