@@ -1,5 +1,6 @@
 import icons { Icon }
 import ./form { JobForm, UnitSwitch }
+import ./limit_panel { LimitPanel, headline }
 import ./queue_panel { Queues, Verdict }
 import ./timing_panel { CycleBar, FlaggerCard }
 import ./traffic_panel { TrafficPanel }
@@ -34,11 +35,17 @@ view Masthead() {
 // While a field can't be read, the plan is for some earlier figure, so nobody may see it. Its
 // panels keep their places, or the page would jump about as a number is typed.
 view Results() {
+  live plan = worksheet.plan
+  live units = worksheet.shown_units
+
   <div class="results" class.outdated={not worksheet.mistakes.is_empty()}>
-    <Verdict plan={worksheet.plan}/>
-    <CycleBar plan={worksheet.plan}/>
-    <Queues plan={worksheet.plan} units={worksheet.shown_units}/>
-    <TrafficPanel plan={worksheet.plan} units={worksheet.shown_units}/>
-    <FlaggerCard plan={worksheet.plan}/>
+    <Verdict plan={@plan}>
+      <a href="#limit">"Longest closure: {headline(worksheet.longest, @units)}"</a>
+    </Verdict>
+    <CycleBar plan={@plan}/>
+    <Queues plan={@plan} units={@units}/>
+    <TrafficPanel plan={@plan} units={@units}/>
+    <LimitPanel current={worksheet.current} longest={worksheet.longest} units={@units}/>
+    <FlaggerCard plan={@plan}/>
   </div>
 }

@@ -63,6 +63,14 @@ pub fn longest_closure(job: Job) -> Limit {
   :up_to(fits, reason)
 }
 
+// A length in whole feet or meters, for someone to measure out.
+pub fn round_down(length: Length, unit: Int) -> Length {
+  require unit >= 1
+  claim length - unit < result <= length
+
+  max(length - length % unit, min_length)
+}
+
 // This is why halving finds the answer, although turns and queues are rounded along the way.
 proof fn shorter_closures_work(job: Job, short: Length, long: Length) {
   claim if short <= long and works(job, long) { works(job, short) }

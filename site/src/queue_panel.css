@@ -1,8 +1,9 @@
 .verdict {
   --tone: var(--good);
   display: flex;
+  flex-wrap: wrap;
   align-items: center;
-  gap: 0.7rem;
+  gap: 0.3rem 0.7rem;
   padding: 0.7rem 1.15rem;
   border: 1px solid color-mix(in srgb, var(--tone) 35%, var(--card));
   border-radius: 0.75rem;
@@ -12,7 +13,8 @@
 
 .verdict.bad { --tone: var(--bad); }
 .verdict :global(svg) { flex: none; width: 1.4rem; height: 1.4rem; }
-.verdict p { margin: 0; color: var(--foreground); }
+.verdict :global(a) { margin-left: auto; color: var(--foreground); }
+.verdict p { flex: 1 1 15rem; margin: 0; color: var(--foreground); }
 .verdict strong { color: var(--tone); }
 
 .ends { display: grid; grid-template-columns: repeat(auto-fit, minmax(min(19rem, 100%), 1fr)); gap: 1rem; }

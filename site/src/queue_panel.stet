@@ -6,7 +6,7 @@ import ./limit
 import ./queues { Growth, Steady }
 import ./units { Units, duration }
 
-pub view Verdict(plan: Cycle) {
+pub view Verdict(plan: Cycle, children: view()) {
   live obstacle = limit.obstacle(plan)
 
   <div class="verdict" class.bad={@obstacle is not none} role="status">
@@ -30,6 +30,7 @@ pub view Verdict(plan: Cycle) {
         }
       }
     </p>
+    children()
   </div>
 }
 

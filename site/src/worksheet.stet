@@ -1,7 +1,8 @@
 // What the person has entered, and the plan that follows from it.
 import ./cycle { Cycle }
 import ./entries { Field }
-import ./job { Job, foot }
+import ./job { Job, Length, foot }
+import ./limit
 import ./units { Units }
 
 const example = Job { junction_a: 1000 * foot }
@@ -14,6 +15,7 @@ pub var shown_units = Units.us
 var typed = Map<Field, Text>()
 
 pub live plan = Cycle(@current)
+pub live longest = limit.longest_closure(@current)
 
 pub live mistakes = Field.all.filter(
   field => @typed.get(field) is some(text) and field.entered(@current, @shown_units, text) is none
@@ -26,6 +28,11 @@ pub fn text_of(field: Field) -> Text {
 pub fn enter(field: Field, text: Str) {
   @typed[field] = text
   if field.entered(@current, @shown_units, text) is some(changed) { @current = changed }
+}
+
+pub fn set_length(length: Length) {
+  @current.length = length
+  _ = @typed.swap_remove(:length)
 }
 
 // The job itself doesn't change, so switching back and forth never alters an answer.

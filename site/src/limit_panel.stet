@@ -1,0 +1,53 @@
+// The longest closure, and what stops it from being longer.
+import ./job { End, Job, max_length, min_length }
+import ./limit { Limit, Obstacle }
+import ./limit_chart { LimitChart }
+import ./units { Units }
+import ./worksheet
+
+pub view LimitPanel(current: Job, longest: Limit, units: Units) {
+  <section class="panel" id="limit">
+    <header><h2>"Longest closure"</h2><p>"Working backward from the junctions"</p></header>
+    <div class="answer">
+      <strong>{headline(longest, units)}</strong>
+      <p>{explanation(current, longest, units)}</p>
+      if longest is :up_to(exact, _) {
+        length = limit.round_down(exact, units.length)
+        <button
+          class="primary screen-only"
+          disabled={length == current.length}
+          on.click={worksheet.set_length(length)}
+        >
+          "Use this length"
+        </button>
+      }
+    </div>
+    if longest != :nothing_fits(:capacity) {
+      <LimitChart current={current} longest={longest} units={units}/>
+    }
+  </section>
+}
+
+pub fn headline(longest: Limit, units: Units) -> Text {
+  match longest {
+    :nothing_fits(_) => "None"
+    :up_to(exact, _) => units.exactly(limit.round_down(exact, units.length))
+    :anything_fits => "At least {units.rounded_down(max_length)}"
+  }
+}
+
+fn explanation(current: Job, longest: Limit, units: Units) -> Text {
+  has_junction = End.all.any(end => current.junction(end) is not none)
+  shortest = units.rounded_up(min_length)
+  match longest {
+    :up_to(_, :junction(end)) =>
+      "Any longer, and a surge in the queue at {end.letter} would block its junction."
+    :up_to(_, :capacity) if has_junction =>
+      "Any longer, and demand would exceed capacity. Up to here, no queue blocks a junction."
+    :up_to(_, :capacity) => "Any longer, and demand would exceed capacity. Enter a junction to keep the queue clear of it."
+    :nothing_fits(:junction(end)) => "Even at {shortest}, a surge in the queue at {end.letter} would block its junction. Try a quieter hour."
+    :nothing_fits(:capacity) =>
+      "Even at {shortest}, demand would exceed capacity. Try a quieter hour."
+    :anything_fits => "Every length that this page can plan will work."
+  }
+}

@@ -1,0 +1,72 @@
+import test_tabs { BrowserTab, css, open_tab }
+import ./drawn { nearest, pieces }
+
+with test_tabs
+
+fn answer(tab: BrowserTab) -> List<Text> { tab.texts(css(".answer strong, .answer p")) }
+
+test "the longest closure clears the junction, and a foot more doesn't" {
+  tab = open_tab("/")
+  expect answer(tab)
+    == ["1,318 ft", "Any longer, and a surge in the queue at A would block its junction."]
+  expect tab.texts(css(".verdict a")) == ["Longest closure: 1,318 ft"]
+
+  tab.type("Closure length", "1319")
+  expect tab.is_visible("The queue can block the junction behind A.")
+  tab.click("Use this length")
+  expect tab.value("Closure length") == "1,318"
+  expect tab.is_visible("This closure keeps up.") and tab.is_disabled("Use this length")
+}
+
+test "in meters, the longest closure is rounded down too" {
+  tab = open_tab("/")
+  tab.click("Meters")
+  tab.click("Use this length")
+  expect answer(tab)[0] == "401 m" and tab.value("Closure length") == "401"
+  expect tab.is_visible("This closure keeps up.")
+}
+
+test "the answer says what sets the limit" {
+  tab = open_tab("/")
+  tab.type("Junction behind B", "600")
+  expect answer(tab)
+    == ["1,025 ft", "Any longer, and a surge in the queue at B would block its junction."]
+
+  tab.type("Junction behind A", "")
+  tab.type("Junction behind B", "9000")
+  expect answer(tab) == [
+    "5,131 ft",
+    "Any longer, and demand would exceed capacity. Up to here, no queue blocks a junction.",
+  ]
+}
+
+test "there's no length to use if none works, or if all do" {
+  tab = open_tab("/")
+  tab.type("Junction behind A", "40")
+  expect answer(tab)[0] == "None" and not tab.is_visible("Use this length")
+
+  tab.type("Traffic from A", "2000")
+  expect answer(tab) == ["None", "Even at 33 ft, demand would exceed capacity. Try a quieter hour."]
+
+  tab.type("Junction behind A", "")
+  tab.type("Traffic from A", "0")
+  tab.type("Traffic from B", "0")
+  expect answer(tab)[0] == "At least 32,808 ft" and not tab.is_visible("Use this length")
+}
+
+test "the chart agrees with the figures" {
+  tab = open_tab("/")
+
+  // The line for the closure is at 800 ft, and the one for the junction is at 1,000 ft.
+  entered_x = pieces(tab, ".chart .entered")[0][0].x
+  junction_y = pieces(tab, ".chart .junction")[0][0].y
+  for (end, expected) in [("a", 720), ("b", 495)] {
+    curve = pieces(tab, ".chart .end-{end} .curve")[0]
+    point = curve.last_where(it => it.x <= entered_x) else panic("the curve starts too late")
+    expect nearest((100.0 - point.y) / (100.0 - junction_y) * 1000.0) == expected
+  }
+
+  fits = tab.attribute(css(".chart .fits"), "width")?.to_float() else panic("nothing is shaded")
+  expect nearest(fits / entered_x * 800.0) == 1318
+  expect tab.texts(css(".chart .tick.below")) == ["500", "1,000", "1,500"]
+}
