@@ -1,7 +1,9 @@
 import icons { Icon }
+import widgets/toasts
 import ./form { JobForm, UnitSwitch }
 import ./limit_panel { LimitPanel, headline }
 import ./queue_panel { Queues, Verdict }
+import ./sharing { CopyLink }
 import ./timing_panel { CycleBar, FlaggerCard }
 import ./traffic_panel { TrafficPanel }
 import ./worksheet
@@ -18,6 +20,7 @@ view Page() {
         <Results/>
       </div>
     </main>
+    <toasts.ToastList/>
   </div>
 }
 
@@ -28,7 +31,7 @@ view Masthead() {
       <h1>"One Lane, Two Queues"</h1>
       <p>"Flagging times, waits and queues for traffic that takes turns"</p>
     </hgroup>
-    <div class="row tools"><UnitSwitch/></div>
+    <div class="row tools"><UnitSwitch/><CopyLink/></div>
   </header>
 }
 

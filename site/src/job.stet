@@ -3,6 +3,8 @@
 // Distances are in microns, because a tenth of a foot and a tenth of a meter are both whole numbers
 // of them. So the rules need no floats, and give the same answers in either system of units.
 
+import json { Json }
+
 pub const meter = 1_000_000
 pub const kilometer = 1000 * meter
 pub const foot = 304_800
@@ -62,6 +64,8 @@ pub data Job {
   // How much longer than usual a queue may be, and still have to clear its junction.
   surge_percent: Percent = 50,
 }
+
+pub Job is Json
 
 pub fn Job.volume(self, end: End) -> Volume {
   if end == :a { @volume_a } else { @volume_b }

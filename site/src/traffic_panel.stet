@@ -68,7 +68,8 @@ pub view TrafficPanel(plan: Cycle, units: Units) {
     </header>
     <div class="axes">
       <Road scene={@shown} time_ms={@time_ms}/>
-      <div class="timeline" on.click={pause_partway(event.y / event.height)}>
+      // The slider does the same for a keyboard.
+      <div class="timeline" role="presentation" on.click={pause_partway(event.y / event.height)}>
         <Diagram scene={@shown} units={units}/>
         <div class="now" style.top="{@shown.down(@time_ms)}%"></div>
       </div>

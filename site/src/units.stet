@@ -1,10 +1,13 @@
 // How distances and times are written.
+import json { Json }
 import ./job { foot, kilometer, meter, mile }
 
 pub table Units | label: Str | length: Int | length_name: Str | speed: Int | speed_name: Str {
   us            | "Feet"     | foot        | "ft"             | mile       | "mph"
   metric        | "Meters"   | meter       | "m"              | kilometer  | "km/h"
 }
+
+pub Units is Json
 
 // A distance that was entered, which may have a tenth.
 pub fn Units.exactly(self, distance: Int) -> Text {

@@ -1,15 +1,17 @@
 // What the person has entered, and the plan that follows from it.
+import router
 import ./cycle { Cycle }
 import ./entries { Field }
 import ./job { Job, Length, foot }
 import ./limit
+import ./link { Link }
 import ./units { Units }
 
-const example = Job { junction_a: 1000 * foot }
+const example = Link { job: Job { junction_a: 1000 * foot }, units: :us }
 
 // The last figure that could be read from each field.
-pub var current = example
-pub var shown_units = Units.us
+pub var current = linked().job
+pub var shown_units = linked().units
 
 // A field that has been typed in keeps its text, even if that's half finished.
 var typed = Map<Field, Text>()
@@ -20,6 +22,11 @@ pub live longest = limit.longest_closure(@current)
 pub live mistakes = Field.all.filter(
   field => @typed.get(field) is some(text) and field.entered(@current, @shown_units, text) is none
 )
+
+// What the page's address stands for.
+pub fn linked() -> Link {
+  Link.read(router.query("job") else return example) else example
+}
 
 pub fn text_of(field: Field) -> Text {
   @typed.get(field) else field.written(@current, @shown_units)

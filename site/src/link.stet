@@ -1,0 +1,16 @@
+// A job as it's kept in the page's address.
+import json { Json }
+import ./job { Job }
+import ./units { Units }
+
+pub data Link { job: Job, units: Units }
+Link is Json
+
+pub fn Link.text(self) -> Text {
+  // Whoever opens a link gets the very same job.
+  claim Link.read(result) == self
+
+  json.encode(self)
+}
+
+pub fn Link.read(text: Str) -> Link? { json.try_decode<Link>(text) }

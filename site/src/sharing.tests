@@ -1,0 +1,47 @@
+import test_tabs { css, open_tab, wait }
+
+with test_tabs
+
+test "a job outlasts a reload" {
+  tab = open_tab("/")
+  tab.click("Meters")
+  tab.type("Closure length", "350")
+  tab.type("Junction behind A", "")
+  wait(1s)
+  tab.reload()
+  expect [tab.value("Closure length"), tab.value("Junction behind A")] == ["350", ""]
+}
+
+test "a link that's copied at once has the latest figures" {
+  tab = open_tab("/")
+  tab.type("Traffic from A", "600")
+  tab.click("Copy link")
+  copied = tab.copied() else panic("nothing was copied")
+  expect copied.starts_with("http")
+
+  other = open_tab("/?" + (copied.cut('?').1 else ""), browser: "phone")
+  expect other.texts(css(".phases dd")) == ["75 s", "29 s", "39 s", "29 s"]
+}
+
+test "a half-filled form can't be shared" {
+  tab = open_tab("/")
+  tab.type("Closure length", "")
+  expect tab.is_disabled("Copy link")
+}
+
+test "a link that's cut short, or out of range, says so" {
+  tab = open_tab("/?job=" + each(`{"job":{"len`, `{"job":{"speed":0},"units":"us"}`))
+  expect tab.is_visible("That link is damaged, so this is the example job.")
+  expect tab.value("Speed through it") == "25"
+}
+
+test "going back from a jump down the page loses no figures" {
+  tab = open_tab("/")
+  tab.click("Longest closure: 1,318 ft")
+  tab.click("Use this length")
+  wait(1s)
+  tab.back()
+  wait(1s)
+  tab.reload()
+  expect tab.value("Closure length") == "1,318"
+}
