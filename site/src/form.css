@@ -13,7 +13,9 @@ fieldset {
 legend, summary { font-weight: 700; }
 legend { margin-bottom: 0.5rem; padding: 0; }
 details fieldset { margin-top: 0.75rem; }
-label { min-width: 0; font-size: 0.82rem; font-weight: 400; }
+.entry { display: grid; grid-template-columns: minmax(0, 1fr); gap: 0.2rem; }
+.danger { color: var(--bad); }
+label { font-size: 0.82rem; font-weight: 400; }
 input { width: 100%; min-width: 0; font-size: 1rem; font-weight: 600; }
 input::placeholder { font-weight: 400; }
 .unit { white-space: nowrap; }

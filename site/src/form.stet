@@ -40,26 +40,56 @@ pub view JobForm() {
 view Entry(field: Field, placeholder: Str = "") {
   live is_wrong = worksheet.mistakes.has(field)
 
-  <label>
-    {field.label}
-    <span class="input">
-      <input
-        id="field-{field.name}"
-        inputmode="decimal"
-        autocomplete="off"
-        placeholder={placeholder}
-        aria-label={field.label}
-        aria-invalid={@is_wrong}
-        aria-describedby="unit-{field.name} advice-{field.name}"
-        value={worksheet.text_of(field)}
-        on.input={worksheet.enter(field, value)}
-      />
-      <span id="unit-{field.name}" class="unit">{field.unit_name(worksheet.shown_units)}</span>
-    </span>
+  <div class="entry">
+    <label>
+      {field.label}
+      <span class="input">
+        <input
+          inputmode="decimal"
+          autocomplete="off"
+          placeholder={placeholder}
+          aria-label={field.label}
+          aria-invalid={@is_wrong}
+          aria-describedby="unit-{field.name} advice-{field.name}"
+          value={worksheet.text_of(field)}
+          on.input={worksheet.enter(field, value)}
+        />
+        <span id="unit-{field.name}" class="unit">{field.unit_name(worksheet.shown_units)}</span>
+      </span>
+    </label>
+    <Slider field={field} units={worksheet.shown_units}/>
     if @is_wrong {
       <small id="advice-{field.name}" class="danger">{advice(field, worksheet.shown_units)}</small>
     }
-  </label>
+  </div>
+}
+
+// The least, the most and the step of each slider. A figure beyond these can still be typed.
+table usual_range(field: Field, units: Units) -> (Int, Int, Int)? {
+  :length                | :us     => (50, 5000, 50)
+  :length                | :metric => (20, 1500, 10)
+  :speed                 | :us     => (5, 55, 1)
+  :speed                 | :metric => (10, 90, 1)
+  :volume_a or :volume_b | _       => (0, 1200, 10)
+  :trucks                | _       => (0, 100, 1)
+  _                      | _       => none
+}
+
+view Slider(field: Field, units: Units) {
+  (least, most, step) = usual_range(field, units) else return
+  amount = field.amount(worksheet.current) else return
+
+  <input
+    type="range"
+    class="screen-only"
+    key={units.name}
+    aria-label="Adjust {field.label}"
+    min={least}
+    max={most}
+    step={step}
+    value={amount / field.unit(units)}
+    on.input={worksheet.enter(field, value.with_commas())}
+  />
 }
 
 pub view UnitSwitch() {
