@@ -6,6 +6,7 @@ import ./queue_panel { Queues, Verdict }
 import ./sharing { CopyLink }
 import ./timing_panel { CycleBar, FlaggerCard }
 import ./traffic_panel { TrafficPanel }
+import ./what_if { WhatIf }
 import ./worksheet
 
 view Page() {
@@ -49,6 +50,7 @@ view Results() {
     <Queues plan={@plan} units={@units}/>
     <TrafficPanel plan={@plan} units={@units}/>
     <LimitPanel current={worksheet.current} longest={worksheet.longest} units={@units}/>
+    <WhatIf current={worksheet.current} units={@units}/>
     <FlaggerCard plan={@plan}/>
   </div>
 }

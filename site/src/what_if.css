@@ -1,0 +1,1 @@
+.entered { font-weight: 700; }
