@@ -79,8 +79,8 @@ body { background: light-dark(#f3f1ec, #141414); }
 .figures dt { color: var(--muted-foreground); font-size: 0.82rem; }
 .figures dd { margin: 0; font-size: var(--figure-size, 1.3rem); font-weight: 700; line-height: 1.2; }
 
-.answers { position: relative; }
-.unfinished { position: absolute; inset: 0 0 auto; z-index: 1; border-color: var(--bad); font-weight: 700; }
+.answers > * { grid-area: 1 / 1; }
+.unfinished { position: sticky; top: 1rem; z-index: 1; align-self: start; margin: 0; border-color: var(--bad); font-weight: 700; }
 .outdated { opacity: 0.5; }
 .outdated .panel > *, .outdated .verdict { visibility: hidden; }
 
@@ -100,3 +100,17 @@ body { background: light-dark(#f3f1ec, #141414); }
 :where(.legend) li::before { content: ""; width: 1.3rem; border-top: 2px solid var(--end, currentColor); }
 .key-dotted::before { border-top-style: dotted; }
 .key-dashed::before { border-top-style: dashed; }
+
+@media screen {
+  .print-only { display: none; }
+}
+
+@media print {
+  :root { font-size: 12px; print-color-adjust: exact; }
+  body { background: none; }
+  .screen-only, .tools, .worksheet > form { display: none; }
+  .masthead { background: none; }
+  .masthead h1, .masthead p { color: #111; }
+  .masthead, .worksheet { padding: 0.5rem 0; }
+  .panel { break-inside: avoid; }
+}

@@ -2,6 +2,7 @@ import icons { Icon }
 import widgets/toasts
 import ./form { JobForm, UnitSwitch }
 import ./limit_panel { LimitPanel, headline }
+import ./method { Method, PrintedFigures }
 import ./queue_panel { Queues, Verdict }
 import ./sharing { CopyLink }
 import ./timing_panel { CycleBar, FlaggerCard }
@@ -32,7 +33,13 @@ view Masthead() {
       <h1>"One Lane, Two Queues"</h1>
       <p>"Flagging times, waits and queues for traffic that takes turns"</p>
     </hgroup>
-    <div class="row tools"><UnitSwitch/><CopyLink/></div>
+    <div class="row tools">
+      <UnitSwitch/>
+      <CopyLink/>
+      <button disabled={worksheet.has_mistakes} on.click={Window.print()}>
+        <Icon name={icons.printer}/>"Print"
+      </button>
+    </div>
   </header>
 }
 
@@ -42,7 +49,8 @@ view Results() {
   live plan = worksheet.plan
   live units = worksheet.shown_units
 
-  <div class="results" class.outdated={not worksheet.mistakes.is_empty()}>
+  <div class="results" class.outdated={worksheet.has_mistakes}>
+    <PrintedFigures current={worksheet.current} units={@units}/>
     <Verdict plan={@plan}>
       <a href="#limit">"Longest closure: {headline(worksheet.longest, @units)}"</a>
     </Verdict>
@@ -52,5 +60,6 @@ view Results() {
     <LimitPanel current={worksheet.current} longest={worksheet.longest} units={@units}/>
     <WhatIf current={worksheet.current} units={@units}/>
     <FlaggerCard plan={@plan}/>
+    <Method current={worksheet.current} units={@units}/>
   </div>
 }

@@ -61,3 +61,16 @@ test "a job can be entered in meters" {
   // 522.86 m at 10 m/s takes 53 s, and the margin is 5 s.
   expect tab.texts(css(".phases dd"))[1] == "58 s"
 }
+
+test "the page fits a phone" {
+  tab = open_tab("/")
+  tab.resize(340, 700)
+  tab.type("Traffic from A", each("420", "3000"))
+  expect not tab.overflows_horizontally(css("html"))
+}
+
+test "random use never breaks the page" {
+  set_time_limit(120s)
+  tab = open_tab("/")
+  tab.run_random_steps(60)
+}

@@ -40,7 +40,7 @@ pub view CopyLink() {
     }
   }
 
-  <button disabled={not worksheet.mistakes.is_empty()} on.click={copy_address()}>
+  <button disabled={worksheet.has_mistakes} on.click={copy_address()}>
     <Icon name={icons.link}/>"Copy link"
   </button>
 }

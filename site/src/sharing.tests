@@ -26,7 +26,7 @@ test "a link that's copied at once has the latest figures" {
 test "a half-filled form can't be shared" {
   tab = open_tab("/")
   tab.type("Closure length", "")
-  expect tab.is_disabled("Copy link")
+  expect tab.is_disabled("Copy link") and tab.is_disabled("Print")
 }
 
 test "a link that's cut short, or out of range, says so" {

@@ -23,6 +23,8 @@ pub live mistakes = Field.all.filter(
   field => @typed.get(field) is some(text) and field.entered(@current, @shown_units, text) is none
 )
 
+pub live has_mistakes = not @mistakes.is_empty()
+
 // What the page's address stands for.
 pub fn linked() -> Link {
   Link.read(router.query("job") else return example) else example

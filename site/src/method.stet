@@ -1,0 +1,58 @@
+// How the figures are reached, so that someone can check them by hand.
+import ./entries { Field }
+import ./job { Job, car_space, truck_space }
+import ./units { Units }
+
+pub view Method(current: Job, units: Units) {
+  live headway = (F64(current.headway_ms()) / 1000.0).to_fixed(3)
+
+  <section class="panel" id="method">
+    <h2>"How it’s worked out"</h2>
+    <dl class="steps">
+      <div>
+        <dt>"Emptying the lane"</dt>
+        <dd>
+          "The last vehicle in has to cover the closure and a truck’s space, "
+          "{units.exactly(current.length + truck_space)} in all. That’s rounded up to "
+          "{current.crossing()} s, and then the safety margin is added."
+        </dd>
+      </div>
+      <div>
+        <dt>"Flowing"</dt>
+        <dd>
+          "After the start-up delay, a vehicle passes every {@headway} s: its following gap, plus the "
+          "time to cover its own space. The turns are the shortest that pass a whole cycle’s traffic."
+        </dd>
+      </div>
+      <div>
+        <dt>"Queuing"</dt>
+        <dd>
+          "A car takes up {units.exactly(car_space)} and a truck {units.exactly(truck_space)}. "
+          "A queue counts all who stop, even after its front has moved off. "
+          "A surge is {current.surge_percent}% longer."
+        </dd>
+      </div>
+    </dl>
+    <p class="note">
+      "These are estimates for planning. They take traffic to arrive evenly and to keep one speed, "
+      "with no side roads or work vehicles in the closure. Your road authority’s rules come first."
+    </p>
+  </section>
+}
+
+// On paper this stands in for the form, and has the assumptions too.
+pub view PrintedFigures(current: Job, units: Units) {
+  <section class="panel print-only" id="entered">
+    <dl class="figures">
+      for field in Field.all {
+        text = field.written(current, units)
+        <div>
+          <dt>{field.label}</dt>
+          <dd>
+            if text.is_empty() { "None" } else { "{text} {field.unit_name(units)}" }
+          </dd>
+        </div>
+      }
+    </dl>
+  </section>
+}
