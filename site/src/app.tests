@@ -52,6 +52,18 @@ test "switching units converts the figures, and changes no answer" {
   expect [tab.value("Closure length"), tab.value("Speed through it")] == ["1,000", "25"]
 }
 
+test "switching units doesn't swap a refused figure for an earlier one" {
+  tab = open_tab("/")
+  tab.type("Closure length", "99999")
+  tab.type("Speed through it", "80")
+  tab.click("Meters")
+  expect tab.value("Closure length") == "99999" and tab.is_visible("Enter 10 to 10,000 m.")
+
+  // 80 is too fast in mph, but not in km/h, where 422.86 m takes 20 s.
+  tab.type("Closure length", "400")
+  expect tab.texts(css(".phases dd"))[1] == "25 s"
+}
+
 test "a job can be entered in meters" {
   tab = open_tab("/")
   tab.click("Meters")

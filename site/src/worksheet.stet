@@ -44,9 +44,12 @@ pub fn set_length(length: Length) {
   _ = @typed.swap_remove(:length)
 }
 
-// The job itself doesn't change, so switching back and forth never alters an answer.
+// The job itself doesn't change, so switching back and forth never alters an answer. A figure that
+// was refused can't be converted, so it's tried again in the new units.
 pub fn show_in(chosen: Units) {
   if chosen == @shown_units { return }
+  refused = @mistakes.map(field => (field, text_of(field)))
   @shown_units = chosen
-  @typed.retain((field, _) => field.kind != :distance and field.kind != :speed)
+  @typed.clear()
+  for (field, text) in refused { enter(field, text) }
 }
