@@ -4,14 +4,14 @@
 
 :root {
   --radius: 0.5rem;
-  --asphalt: #26282c;
+  --asphalt: #141517;
   --slow: #ff9d2e;
   --stop: #c8202b;
   --bad: light-dark(#b91c27, #ff8a8f);
   --good: light-dark(#17703c, #62d18f);
 }
 
-body { background: light-dark(#f3f1ec, #141414); }
+body { background: light-dark(#f3f1ec, #0d0d0e); }
 
 /* Each end keeps its color everywhere on the page. */
 .end-a { --end: light-dark(#1565c0, #6db3ff); }
@@ -59,6 +59,7 @@ body { background: light-dark(#f3f1ec, #141414); }
 }
 
 .panel {
+  --background: var(--card);
   display: grid;
   grid-template-columns: minmax(0, 1fr);
   align-content: start;
@@ -100,6 +101,9 @@ body { background: light-dark(#f3f1ec, #141414); }
 :where(.legend) li::before { content: ""; width: 1.3rem; border-top: 2px solid var(--end, currentColor); }
 .key-dotted::before { border-top-style: dotted; }
 .key-dashed::before { border-top-style: dashed; }
+
+/* The flaggers' card has to fit a phone without scrolling. */
+#card :is(th, td) { padding-inline: 0 0.4rem; }
 
 @media screen {
   .print-only { display: none; }

@@ -1,11 +1,11 @@
 .diagram { height: 27rem; }
 .closure { fill: var(--foreground); opacity: 0.045; }
 .band { fill: var(--end); opacity: 0.15; }
-.standing { fill: var(--end); opacity: 0.34; }
+.standing { fill: var(--end); opacity: 0.45; }
 .trips { stroke: var(--end); }
-.arriving { opacity: 0.55; }
+.arriving { stroke-width: 0.7; opacity: 0.6; }
 .crossing { stroke-width: 1.3; }
-.leaving { opacity: 0.16; }
+.leaving { stroke-width: 0.7; opacity: 0.2; }
 .held { stroke: var(--stop); stroke-width: 4; }
 .open { stroke: var(--slow); stroke-width: 5; }
 .surge { stroke: var(--end); stroke-width: 2; stroke-dasharray: 2 3; }

@@ -12,6 +12,7 @@ fieldset {
 
 legend, summary { font-weight: 700; }
 legend { margin-bottom: 0.5rem; padding: 0; }
+details { border: 0; }
 details fieldset { margin-top: 0.75rem; }
 .entry { display: grid; grid-template-columns: minmax(0, 1fr); gap: 0.2rem; }
 .danger { color: var(--bad); }

@@ -21,7 +21,8 @@ pub view Method(current: Job, units: Units) {
         <dt>"Flowing"</dt>
         <dd>
           "After the start-up delay, a vehicle passes every {@headway} s: its following gap, plus the "
-          "time to cover its own space. The turns are the shortest that pass a whole cycle’s traffic."
+          "time to cover its own space. The turns are the shortest that pass a whole cycle’s traffic. "
+          "If none can, the busier end gets the longest turn, and the other a share in proportion."
         </dd>
       </div>
       <div>

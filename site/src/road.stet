@@ -41,10 +41,12 @@ view Pavement(scene: Scene) {
     <svg x="{x}%">
       <path
         class="asphalt"
-        d="M-22,53 q10,0 10,-10 V22 h24 V43 q0,10 10,10 V103 q-10,0 -10,10 V156 h-24 V113 q0,-10 -10,-10 Z"
+        d="M-22,53 q10,0 10,-10 V22 h24 V43 q0,10 10,10 V103 q-10,0 -10,10 V134 h-24 V113 q0,-10 -10,-10 Z"
       />
-      <path class="center-line" d="M0,22 V48 M0,108 V156"/>
-      <text class="name" y="15">"Junction"</text>
+      <path class="center-line" d="M0,22 V48 M0,108 V134"/>
+      // The name leans inward, on the side of the road that has no flagger.
+      (name_x, name_y) = if end == :a { (12, 15) } else { (-12, 149) }
+      <text class="name" x={name_x} y={name_y}>"Junction"</text>
     </svg>
   }
   <rect class="asphalt" y="52" width="100%" height="52"/>
