@@ -22,7 +22,18 @@ pub fn blocks_junction(cycle: Cycle, end: End) -> Bool {
   cycle.job.junction(end) is some(distance) and queues.surge_reach(cycle, end) > distance
 }
 
+spec fn has_room(cycle: Cycle, end: End) -> Bool {
+  distance = cycle.job.junction(end) else return true
+  cycle.keeps_up() and queues.surge_reach(cycle, end) <= distance
+}
+
 pub fn obstacle(cycle: Cycle) -> Obstacle? {
+  claim (result == :capacity) == not cycle.keeps_up()
+  claim if result is some(:junction(end)) { not has_room(cycle, end) }
+  claim if result is none {
+    every end: End { has_room(cycle, end) }
+  }
+
   if not cycle.keeps_up() { return :capacity }
   if blocks_junction(cycle, :a) { return :junction(:a) }
   if blocks_junction(cycle, :b) { return :junction(:b) }

@@ -38,6 +38,8 @@ fn held_seconds(cycle: Cycle, end: End) -> Int { cycle.seconds - moving_seconds(
 
 // The most vehicles an hour that this end's turns can pass.
 pub fn capacity(cycle: Cycle, end: End) -> Int {
+  spec each_takes = cycle.job.headway_ms() * cycle.seconds
+  claim result * each_takes <= moving_seconds(cycle, end) * hour_ms < (result + 1) * each_takes
   claim (cycle.job.volume(end) <= result) == cycle.turns.serve(cycle.job, end)
 
   moving_seconds(cycle, end) * hour_ms / (cycle.job.headway_ms() * cycle.seconds)
@@ -49,8 +51,9 @@ pub fn stopped_vehicles(cycle: Cycle, end: End) -> Int {
   require cycle.keeps_up()
   claim never panics
 
-  // No more stop than arrive in one cycle.
-  claim result >= 0 and (result - 1) * 3600 < cycle.job.volume(end) * cycle.seconds
+  // All stop who arrive while the end is held, and no more than arrive in one cycle.
+  claim result * 3600 >= cycle.job.volume(end) * held_seconds(cycle, end)
+  claim (result - 1) * 3600 < cycle.job.volume(end) * cycle.seconds
 
   arrivals = cycle.job.volume(end) * held_seconds(cycle, end) * 1000
   spare_ms = hour_ms - load_ms(cycle.job, end)
@@ -63,6 +66,10 @@ pub fn stopped_vehicles(cycle: Cycle, end: End) -> Int {
 pub fn surge_reach(cycle: Cycle, end: End) -> Int {
   require cycle.keeps_up()
   claim never panics
+
+  // There's room at least for everyone who arrives while the flagger shows STOP.
+  spec stopped_for = cycle.seconds - cycle.turns.at(end)
+  claim result * 3600 >= cycle.job.volume(end) * stopped_for * cycle.job.spacing()
 
   reach = stopped_vehicles(cycle, end) * cycle.job.spacing()
   (reach * (100 + cycle.job.surge_percent)).ceil_div(100)
