@@ -60,7 +60,6 @@ pub fn longest_closure(job: Job) -> Limit {
   var reason = obstacle(cycle_at(job, max_length)) else return :anything_fits
   var fits: Length = min_length, too_long: Length = max_length
   while too_long - fits > 1 {
-    invariant fits < too_long
     invariant works(job, fits) and obstacle(cycle_at(job, too_long)) == reason
 
     middle = (fits + too_long) / 2

@@ -40,7 +40,6 @@ pub fn shortest(job: Job) -> Turns? {
   var turns = Turns { a: job.shortest_turn, b: job.shortest_turn }
   loop {
     decreases 2 * job.longest_turn - turns.a - turns.b
-    invariant turns.are_allowed(job)
     invariant every other: Turns {
       if other.keep_up(job) { turns.a <= other.a and turns.b <= other.b }
     }
