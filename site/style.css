@@ -55,7 +55,13 @@ body { background: light-dark(#f3f1ec, #0d0d0e); }
 
 @media screen and (min-width: 58rem) {
   .worksheet { grid-template-columns: 21rem minmax(0, 1fr); }
-  .worksheet > form { position: sticky; top: 1rem; max-height: calc(100dvh - 2rem); overflow-y: auto; }
+
+  .worksheet > form {
+    position: sticky;
+    top: 1rem;
+    max-height: calc(100dvh - 2rem);
+    overflow-y: auto;
+  }
 }
 
 .panel {
@@ -70,35 +76,93 @@ body { background: light-dark(#f3f1ec, #0d0d0e); }
   background: var(--card);
 }
 
-.panel > header { display: flex; flex-wrap: wrap; align-items: center; justify-content: space-between; gap: 0.2rem 1rem; }
+.panel > header {
+  display: flex;
+  flex-wrap: wrap;
+  align-items: center;
+  justify-content: space-between;
+  gap: 0.2rem 1rem;
+}
+
 .panel h2 { margin: 0; font-size: 1.05rem; font-weight: 700; }
 .panel p { margin: 0; }
 .panel > header p, .note { color: var(--muted-foreground); font-size: 0.875rem; }
 .panel strong { color: var(--foreground); }
 
-.figures { display: grid; grid-template-columns: repeat(auto-fit, minmax(7rem, 1fr)); gap: 0.6rem 0.75rem; margin: 0; }
+.figures {
+  display: grid;
+  grid-template-columns: repeat(auto-fit, minmax(7rem, 1fr));
+  gap: 0.6rem 0.75rem;
+  margin: 0;
+}
+
 .figures dt { color: var(--muted-foreground); font-size: 0.82rem; }
-.figures dd { margin: 0; font-size: var(--figure-size, 1.3rem); font-weight: 700; line-height: 1.2; }
+
+.figures dd {
+  margin: 0;
+  font-size: var(--figure-size, 1.3rem);
+  font-weight: 700;
+  line-height: 1.2;
+}
 
 .answers > * { grid-area: 1 / 1; }
-.unfinished { position: sticky; top: 1rem; z-index: 1; align-self: start; margin: 0; border-color: var(--bad); font-weight: 700; }
+
+.unfinished {
+  position: sticky;
+  top: 1rem;
+  z-index: 1;
+  align-self: start;
+  margin: 0;
+  border-color: var(--bad);
+  font-weight: 700;
+}
+
 .outdated { opacity: 0.5; }
 .outdated .panel > *, .outdated .verdict { visibility: hidden; }
 
 /* A plot is an SVG that stretches, with labels in HTML so that they don't. */
 .axes { padding: 0 0.5rem 1.5rem 2.6rem; }
 .plot { position: relative; }
-.plot > svg { display: block; width: 100%; height: 100%; outline: 1px solid var(--border); fill: none; }
+
+.plot > svg {
+  display: block;
+  width: 100%;
+  height: 100%;
+  outline: 1px solid var(--border);
+  fill: none;
+}
+
 .plot path { vector-effect: non-scaling-stroke; }
 .plot .grid { stroke: var(--border); }
 
-.tick { position: absolute; color: var(--muted-foreground); font-size: 0.72rem; white-space: nowrap; }
+.tick {
+  position: absolute;
+  color: var(--muted-foreground);
+  font-size: 0.72rem;
+  white-space: nowrap;
+}
+
 .tick.left { right: calc(100% + 0.4rem); translate: 0 -50%; }
 .tick.below { top: calc(100% + 0.3rem); translate: -50% 0; }
 
-.legend { display: flex; flex-wrap: wrap; gap: 0.2rem 1.1rem; margin: 0; padding: 0; color: var(--muted-foreground); font-size: 0.8rem; }
+.legend {
+  display: flex;
+  flex-wrap: wrap;
+  gap: 0.2rem 1.1rem;
+  margin: 0;
+  padding: 0;
+  color: var(--muted-foreground);
+  font-size: 0.8rem;
+}
+
 .legend li { display: flex; align-items: center; gap: 0.4rem; margin: 0; }
-:where(.legend) li::before { content: ""; width: 1.3rem; border-top: 2px solid var(--end, currentColor); }
+
+:where(.legend) li::before {
+  content: "";
+  width: 1.3rem;
+  border-top: 2px solid var(--end, currentColor);
+}
+
 .key-dotted::before { border-top-style: dotted; }
 .key-dashed::before { border-top-style: dashed; }
 

@@ -6,5 +6,12 @@
 .junction { stroke: var(--end); stroke-width: 1.5; stroke-dasharray: 7 5; }
 
 .key-entered { --end: var(--foreground); }
-.key-fits::before, .key-overloaded::before { height: 0.8rem; border: 0; background: var(--good); opacity: 0.25; }
+
+.key-fits::before, .key-overloaded::before {
+  height: 0.8rem;
+  border: 0;
+  background: var(--good);
+  opacity: 0.25;
+}
+
 .key-overloaded::before { background: var(--bad); }

@@ -17,6 +17,11 @@
 .verdict p { flex: 1 1 15rem; margin: 0; color: var(--foreground); }
 .verdict strong { color: var(--tone); }
 
-.ends { display: grid; grid-template-columns: repeat(auto-fit, minmax(min(19rem, 100%), 1fr)); gap: 1rem; }
+.ends {
+  display: grid;
+  grid-template-columns: repeat(auto-fit, minmax(min(19rem, 100%), 1fr));
+  gap: 1rem;
+}
+
 .ends h2 { color: var(--end); }
 .ends .bad { color: var(--bad); }

@@ -1,4 +1,11 @@
-.road { display: block; width: 100%; height: 156px; border-radius: 0.4rem 0.4rem 0 0; background: light-dark(#e3ebd8, #1d271c); }
+.road {
+  display: block;
+  width: 100%;
+  height: 156px;
+  border-radius: 0.4rem 0.4rem 0 0;
+  background: light-dark(#e3ebd8, #1d271c);
+}
+
 .road svg { overflow: visible; }
 text { text-anchor: middle; font-weight: 700; }
 

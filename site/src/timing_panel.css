@@ -17,6 +17,12 @@
   background: var(--end);
 }
 
-.slow, .stop { padding: 0.15rem 0.45rem; border-radius: 0.25rem; font-size: 0.75rem; font-weight: 700; }
+.slow, .stop {
+  padding: 0.15rem 0.45rem;
+  border-radius: 0.25rem;
+  font-size: 0.75rem;
+  font-weight: 700;
+}
+
 .slow { background: var(--slow); color: #111; }
 .stop { background: var(--stop); color: #fff; }
