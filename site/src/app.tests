@@ -1,4 +1,5 @@
 import test_tabs { css, open_tab }
+import ./drawn { number }
 
 with test_tabs
 
@@ -10,6 +11,12 @@ test "the page opens with a worked example" {
     "One cycle takes 129 s (2:09)",
     "The lane takes 24 s to empty, and both ends stay stopped for 5 s more as a safety margin.",
   ]
+}
+
+test "the bar gives each phase its share" {
+  tab = open_tab("/")
+  shares = [1, 2, 3, 4].map(place => number(tab, css(".bar :nth-child({place})"), "style"))
+  expect shares == [41.0, 29.0, 30.0, 29.0]
 }
 
 test "the flaggers' card never shows SLOW at both ends" {

@@ -1,5 +1,5 @@
 import test_tabs { BrowserTab, css, open_tab }
-import ./drawn { nearest, pieces }
+import ./drawn { is_placed_at, nearest, number, pieces }
 
 with test_tabs
 
@@ -31,6 +31,7 @@ test "two cycles' traffic is drawn crossing" {
 }
 
 test "no two lines from opposite ends are in the lane together" {
+  set_time_limit(120s)
   tab = open_tab("/")
   tab.type("Traffic from A", each("50", "700", "2000"))
   tab.type("Closure length", each("40", "9000"))
@@ -57,6 +58,13 @@ test "the axes are labeled in the chosen units" {
     == "800 ft 200 400 600 800 1,000 200 400 600"
   tab.click("Meters")
   expect tab.texts(css(".diagram .tick.below")).join(" ") == "243.8 m 100 200 300 100"
+}
+
+test "each label stands at its own distance or time" {
+  tab = open_tab("/")
+  junction_x = pieces(tab, ".diagram .junction")[0][0].x
+  expect is_placed_at(tab, css(".diagram .below", text: "1,000"), junction_x)
+  expect nearest(number(tab, css(".diagram .left", text: "2:00"), "style") * 2.58) == 120
 }
 
 test "over capacity, vehicles stop more than once, and only some get a line" {

@@ -18,3 +18,15 @@ fn read_point(text: Str) -> Point? {
 }
 
 pub fn nearest(value: F64) -> Int { value.round().to_int() else panic("{value} isn't a number") }
+
+// A browser keeps six digits of a percentage in a style.
+pub fn is_placed_at(tab: BrowserTab, target: Str, percent: F64) -> Bool {
+  (number(tab, target, "style") - percent).abs() < 0.0001
+}
+
+// An attribute that holds one number, such as x="12%" or style="top: 12%;".
+pub fn number(tab: BrowserTab, target: Str, name: Str) -> F64 {
+  text = tab.attribute(target, name) else panic("there's no {name}")
+  digits = (text.cut(':').1 else text).replace("%", "").replace(";", "")
+  digits.trim().to_float() else panic("{text} isn't one number")
+}

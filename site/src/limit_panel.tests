@@ -1,5 +1,5 @@
 import test_tabs { BrowserTab, css, open_tab }
-import ./drawn { nearest, pieces }
+import ./drawn { is_placed_at, nearest, number, pieces }
 
 with test_tabs
 
@@ -66,7 +66,15 @@ test "the chart agrees with the figures" {
     expect nearest((100.0 - point.y) / (100.0 - junction_y) * 1000.0) == expected
   }
 
-  fits = tab.attribute(css(".chart .fits"), "width")?.to_float() else panic("nothing is shaded")
-  expect nearest(fits / entered_x * 800.0) == 1318
-  expect tab.texts(css(".chart .tick.below")) == ["500", "1,000", "1,500"]
+  expect nearest(number(tab, css(".chart .fits"), "width") / entered_x * 800.0) == 1318
+  expect nearest(number(tab, css(".chart .below", text: "1,500"), "style") / entered_x * 800.0)
+    == 1500
+  expect is_placed_at(tab, css(".chart .left", text: "1,000"), junction_y)
+}
+
+test "the chart shades the lengths that are over capacity" {
+  tab = open_tab("/")
+  tab.type("Closure length", "6000")
+  entered_x = pieces(tab, ".chart .entered")[0][0].x
+  expect nearest(number(tab, css(".chart .overloaded"), "x") / entered_x * 6000.0) == 5132
 }

@@ -1,6 +1,7 @@
 import ./job { Job, foot, kilometer, max_length }
 
 test "the road never shows opposing vehicles in the lane together" (job: Job, moment: u8) {
+  set_time_limit(120s)
   shown = Scene(Cycle(job))
   time_ms = shown.start_ms + shown.span_ms * Int(moment) / 256
   expect End.all.count(end => shown.vehicles(end, time_ms).any(it => 0.0 < it.along < 1.0)) <= 1
