@@ -15,6 +15,7 @@ test "each end shows its own waits and queue" {
 
   tab.click("Meters")
   expect tab.texts(css("#queue-a dd")) == ["45 s", "1 min 31 s", "147 m"]
+  expect tab.texts(css("#queue-a strong")) == ["85 m short of the junction"]
 }
 
 test "each junction that can be blocked is named" {
