@@ -58,7 +58,7 @@ These hold within that model, for every job that can be entered. The files are i
   chart. Queues are rounded up, and the room that's left is rounded down.
 - Reading what's typed. No plan shows while a field is unfinished or out of range, and switching
   units never changes the job.
-- Playback, links, printing, fitting a phone, and that no job makes the page panic.
+- Playback, links, printing, fitting a phone, and that generated jobs cause no panic.
 
 ## Stet's parts
 
