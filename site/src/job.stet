@@ -88,6 +88,10 @@ pub fn Job.spacing(self) -> Int {
 pub fn Job.headway_ms(self) -> Int {
   claim 500 <= result <= 30_000
 
+  // It's the average following gap, and just long enough more to cover one space.
+  spec driving_ms = result - (@car_gap * 100 + (@truck_gap - @car_gap) * @truck_percent)
+  claim (driving_ms - 1) * @speed < @spacing() * hour_ms <= driving_ms * @speed
+
   // Tenths of a second, weighted by percentages, add up to milliseconds.
   reaction_ms = @truck_gap * @truck_percent + @car_gap * (100 - @truck_percent)
   reaction_ms + (@spacing() * hour_ms).ceil_div(@speed)

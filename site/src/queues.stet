@@ -26,7 +26,11 @@ pub fn outlook(cycle: Cycle, end: End) -> Outlook {
     found.vehicles_an_hour == max(cycle.job.volume(end) - capacity(cycle, end), 0)
   }
 
-  claim if result is :steady(found) { found.surge_reach == surge_reach(cycle, end) }
+  claim if result is :steady(found) {
+    found.vehicles == stopped_vehicles(cycle, end)
+      and found.reach == found.vehicles * cycle.job.spacing()
+      and found.surge_reach == surge_reach(cycle, end)
+  }
 
   if cycle.keeps_up() { :steady(steady(cycle, end)) } else { :overloaded(growth(cycle, end)) }
 }
@@ -34,7 +38,12 @@ pub fn outlook(cycle: Cycle, end: End) -> Outlook {
 // The seconds of each cycle in which vehicles pass this end's flagger.
 pub fn moving_seconds(cycle: Cycle, end: End) -> Int { cycle.turns.at(end) - cycle.job.start_up }
 
-fn held_seconds(cycle: Cycle, end: End) -> Int { cycle.seconds - moving_seconds(cycle, end) }
+fn held_seconds(cycle: Cycle, end: End) -> Int {
+  // An end is held from when it's shown STOP until the first driver of its next turn moves off.
+  claim cycle.closes(end) + result == cycle.seconds + cycle.opens(end) + cycle.job.start_up
+
+  cycle.seconds - moving_seconds(cycle, end)
+}
 
 // The most vehicles an hour that this end's turns can pass.
 pub fn capacity(cycle: Cycle, end: End) -> Int {
@@ -45,11 +54,20 @@ pub fn capacity(cycle: Cycle, end: End) -> Int {
   moving_seconds(cycle, end) * hour_ms / (cycle.job.headway_ms() * cycle.seconds)
 }
 
+// Whether the first `count` vehicles after STOP can have gone by the time that they've all come.
+spec fn has_caught_up(cycle: Cycle, end: End, count: Int) -> Bool {
+  gone_ms = held_seconds(cycle, end) * 1000 + count * cycle.job.headway_ms()
+  cycle.job.volume(end) * gone_ms <= count * hour_ms
+}
+
 // How many vehicles have to stop in each cycle. That's more than arrive while the end is held,
 // because others go on joining the back of the queue while its front moves off.
 pub fn stopped_vehicles(cycle: Cycle, end: End) -> Int {
   require cycle.keeps_up()
   claim never panics
+
+  // Vehicles go on stopping until those that leave have caught up with those that come.
+  claim has_caught_up(cycle, end, result) and not has_caught_up(cycle, end, result - 1)
 
   // All stop who arrive while the end is held, and no more than arrive in one cycle.
   claim result * 3600 >= cycle.job.volume(end) * held_seconds(cycle, end)
@@ -67,11 +85,22 @@ pub fn surge_reach(cycle: Cycle, end: End) -> Int {
   require cycle.keeps_up()
   claim never panics
 
+  // It's the space of all who stop, and the surge allowance on top, rounded up to a micron.
+  spec usual = stopped_vehicles(cycle, end) * cycle.job.spacing()
+  claim (result - usual - 1) * 100 < usual * cycle.job.surge_percent <= (result - usual) * 100
+
   // There's room at least for everyone who arrives while the flagger shows STOP.
   spec stopped_for = cycle.seconds - cycle.turns.at(end)
   claim result * 3600 >= cycle.job.volume(end) * stopped_for * cycle.job.spacing()
 
   reach = stopped_vehicles(cycle, end) * cycle.job.spacing()
+
+  // The usual queue has that room already, and the allowance only adds to it.
+  proof mul_monotonic(
+    cycle.job.volume(end) * stopped_for,
+    stopped_vehicles(cycle, end) * 3600,
+    cycle.job.spacing(),
+  )
   (reach * (100 + cycle.job.surge_percent)).ceil_div(100)
 }
 
@@ -83,6 +112,9 @@ pub proof fn shorter_hold_shortens_queue(short: Cycle, long: Cycle, end: End) {
   claim surge_reach(short, end) <= surge_reach(long, end)
 
   prove load_ms(short.job, end) == load_ms(long.job, end)
+
+  // Fewer arrive during the shorter hold.
+  proof mul_monotonic(held_seconds(short, end), held_seconds(long, end), long.job.volume(end))
   prove stopped_vehicles(short, end) <= stopped_vehicles(long, end)
 }
 

@@ -22,6 +22,11 @@ test "waits and queues at a closure that keeps up" {
   })
 }
 
+test "the surge allowance is a share of the whole queue" {
+  reaches = [0, 25, 100].map(surge_percent => surge_reach(Cycle(Job { surge_percent }), :b))
+  expect reaches == [330 * foot, 825 * foot / 2, 660 * foot]
+}
+
 test "an end with no traffic has no queue" {
   expect stopped_vehicles(Cycle(Job { volume_b: 0 }), :b) == 0
 }
