@@ -2,6 +2,8 @@
 import ./cycle { Cycle }
 import ./job { End, Job, Length, max_length, min_length }
 import ./queues
+import ./turns
+import ./units { Units }
 
 // Why a closure is too long.
 pub type Obstacle = capacity | junction(End)
@@ -18,6 +20,7 @@ pub fn Limit.allows(self, length: Length) -> Bool {
 
 pub fn blocks_junction(cycle: Cycle, end: End) -> Bool {
   require cycle.keeps_up()
+  claim result == not has_room(cycle, end)
 
   cycle.job.junction(end) is some(distance) and queues.surge_reach(cycle, end) > distance
 }
@@ -48,6 +51,13 @@ pub fn longest_closure(job: Job) -> Limit {
   // Every closure up to the answer works, and none that's longer does.
   claim every length: Length { result.allows(length) == works(job, length) }
 
+  // The obstacle is the one at the first length that's refused.
+  claim if result is :up_to(longest, named) {
+    longest < max_length and obstacle(cycle_at(job, longest + 1)) == named
+  }
+
+  claim if result is :nothing_fits(named) { obstacle(cycle_at(job, min_length)) == named }
+
   prove every short: Length {
     every long: Length {
       if short <= long and works(job, long) { works(job, short) }
@@ -73,23 +83,63 @@ pub fn longest_closure(job: Job) -> Limit {
   :up_to(fits, reason)
 }
 
-// A length in whole feet or meters, for someone to measure out.
-pub fn round_down(length: Length, unit: Int) -> Length {
-  require unit >= 1
-  claim length - unit < result <= length
+// The longest closure in whole feet or meters, for someone to measure out. This is what's shown.
+pub fn longest_whole_closure(job: Job, units: Units) -> Limit {
+  claim never panics
 
-  max(length - length % unit, min_length)
+  // Every closure up to the answer works, and no whole length that's longer does.
+  claim if result is :up_to(longest, _) { longest % units.length == 0 }
+  claim every length: Length {
+    if result.allows(length) { works(job, length) }
+  }
+
+  claim every length: Length {
+    if length % units.length == 0 and works(job, length) { result.allows(length) }
+  }
+
+  // The obstacle is the one at the first whole length that's refused, or at the end of the range.
+  claim if result is :up_to(longest, reason) {
+    obstacle(cycle_at(job, min(longest + units.length, max_length))) == reason
+  }
+
+  claim if result is :nothing_fits(reason) {
+    obstacle(cycle_at(job, min_length.ceil_div(units.length) * units.length)) == reason
+  }
+
+  exact = match longest_closure(job) {
+    :nothing_fits(_) => min_length - 1
+    :up_to(length, _) => length
+    :anything_fits => return :anything_fits
+  }
+
+  whole = exact - exact % units.length
+  reason = obstacle(cycle_at(job, min(whole + units.length, max_length)))
+    else panic("no longer closure works")
+  if whole < min_length { :nothing_fits(reason) } else { :up_to(whole, reason) }
 }
 
 // This is why halving finds the answer, although turns and queues are rounded along the way.
 proof fn shorter_closures_work(job: Job, short: Length, long: Length) {
   claim if short <= long and works(job, long) { works(job, short) }
 
-  if short <= long and works(job, long) {
-    (shorter, longer) = (cycle_at(job, short), cycle_at(job, long))
+  if short <= long {
+    lengthening_cures_nothing(job, short, long, :a)
+    lengthening_cures_nothing(job, short, long, :b)
+  }
+}
+
+// What stops one closure stops every longer one, so the page can say "any longer".
+pub proof fn lengthening_cures_nothing(job: Job, short: Length, long: Length, end: End) {
+  require short <= long
+
+  spec shorter = cycle_at(job, short)
+  spec longer = cycle_at(job, long)
+  claim if not shorter.keeps_up() { not longer.keeps_up() }
+  claim if not has_room(shorter, end) { not has_room(longer, end) }
+
+  if longer.keeps_up() {
     prove shorter.job.clearance() <= longer.job.clearance()
-    prove longer.turns.keep_up(shorter.job)
-    queues.shorter_hold_shortens_queue(shorter, longer, :a)
-    queues.shorter_hold_shortens_queue(shorter, longer, :b)
+    turns.quicker_clearing_keeps_up(longer.turns, shorter.job, longer.job)
+    queues.shorter_hold_shortens_queue(shorter, longer, end)
   }
 }

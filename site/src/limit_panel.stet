@@ -11,8 +11,7 @@ pub view LimitPanel(current: Job, longest: Limit, units: Units) {
     <div class="answer">
       <strong>{headline(longest, units)}</strong>
       <p>{explanation(current, longest, units)}</p>
-      if longest is :up_to(exact, _) {
-        length = limit.round_down(exact, units.length)
+      if longest is :up_to(length, _) {
         <button
           class="primary screen-only"
           disabled={length == current.length}
@@ -31,7 +30,7 @@ pub view LimitPanel(current: Job, longest: Limit, units: Units) {
 pub fn headline(longest: Limit, units: Units) -> Text {
   match longest {
     :nothing_fits(_) => "None"
-    :up_to(exact, _) => units.exactly(limit.round_down(exact, units.length))
+    :up_to(length, _) => units.rounded_down(length)
     :anything_fits => "At least {units.rounded_down(max_length)}"
   }
 }

@@ -24,6 +24,8 @@ test "in meters, the longest closure is rounded down too" {
   tab.click("Use this length")
   expect answer(tab)[0] == "401 m" and tab.value("Closure length") == "401"
   expect tab.is_visible("This closure keeps up.")
+  tab.type("Closure length", "402")
+  expect tab.is_visible("The queue can block the junction behind A.")
 }
 
 test "the answer says what sets the limit" {
@@ -52,6 +54,22 @@ test "there's no length to use if none works, or if all do" {
   tab.type("Traffic from A", "0")
   tab.type("Traffic from B", "0")
   expect answer(tab)[0] == "At least 32,808 ft" and not tab.is_visible("Use this length")
+}
+
+test "a limit that's short of the first whole foot isn't offered" {
+  // The limit is 32.89 ft, or 10.02 m.
+  tab = open_tab("/")
+  tab.type("Speed through it", "24.52")
+  tab.type("Traffic from A", "440")
+  tab.type("Junction behind A", "270")
+  expect answer(tab) == [
+    "None",
+    "Even at 33 ft, a surge in the queue at A would block its junction. Try a quieter hour.",
+  ]
+  expect not tab.is_visible("Use this length")
+
+  tab.click("Meters")
+  expect answer(tab)[0] == "10 m"
 }
 
 test "the chart agrees with the figures" {

@@ -25,6 +25,18 @@ pub fn Turns.keep_up(self, job: Job) -> Bool {
   @are_allowed(job) and @serve(job, :a) and @serve(job, :b)
 }
 
+// Turns that keep up still do if the lane empties sooner, since less arrives in each cycle.
+pub proof fn quicker_clearing_keeps_up(turns: Turns, short: Job, long: Job) {
+  require short == Job { ..long, length: short.length }
+  require short.clearance() <= long.clearance() and turns.keep_up(long)
+  claim turns.keep_up(short)
+
+  prove short.headway_ms() == long.headway_ms()
+
+  mul_monotonic(short.clearance(), long.clearance(), load_ms(long, :a))
+  mul_monotonic(short.clearance(), long.clearance(), load_ms(long, :b))
+}
+
 // The shortest turns that keep up with both ends, if any do. A second more for one end is a second
 // more of queuing at the other, so the two are raised until neither needs more.
 pub fn shortest(job: Job) -> Turns? {

@@ -38,7 +38,7 @@ fn row_for(current: Job, level: Level, units: Units) -> Row? {
       some(:junction(_)) => "Can block a junction"
       some(:capacity) => "Over capacity"
     },
-    longest: headline(limit.longest_closure(scaled), units),
+    longest: headline(limit.longest_whole_closure(scaled, units), units),
     works: obstacle is none,
   }
 }

@@ -17,7 +17,7 @@ pub var shown_units = linked().units
 var typed = Map<Field, Text>()
 
 pub live plan = Cycle(@current)
-pub live longest = limit.longest_closure(@current)
+pub live longest = limit.longest_whole_closure(@current, @shown_units)
 
 pub live mistakes = Field.all.filter(
   field => @typed.get(field) is some(text) and field.entered(@current, @shown_units, text) is none
