@@ -1,7 +1,7 @@
 // The road from above at one moment, which is a slice through the diagram below it.
+import ./card { paddle }
 import ./job { End }
 import ./scene { Scene, Vehicle }
-import ./timing_panel { paddle }
 
 // The middle of each lane, in pixels from the top. The works close end A's lane.
 const open_lane = 66.0

@@ -1,20 +1,8 @@
 // The cycle as a bar, and as a table for the flaggers to follow.
-import fields
 import extra/data_table
-import ./cycle { Cycle, Phase, Span }
-import ./job { End }
-import ./units { duration, stopwatch }
-
-pub fn phase_name(phase: Phase) -> Text {
-  match phase {
-    :flowing(end) => "{end.letter} flows"
-    :clearing(_) => "Lane empties"
-  }
-}
-
-pub fn paddle(phase: Phase, end: End) -> Str {
-  if phase == :flowing(end) { "SLOW" } else { "STOP" }
-}
+import ./card { phase_name }
+import ./cycle { Cycle, Phase }
+import ./units { stopwatch }
 
 pub view CycleBar(plan: Cycle) {
   <section class="panel" id="timing">
@@ -47,19 +35,6 @@ table tone(phase: Phase) -> Literal {
   :clearing(_) => "all-stopped"
 }
 
-data Step { start: Text, finish: Text, phase: Text, a: Text, b: Text }
-Step is fields.Fields
-
-fn step(span: Span) -> Step {
-  Step {
-    start: stopwatch(span.start),
-    finish: stopwatch(span.finish()),
-    phase: phase_name(span.phase),
-    a: paddle(span.phase, :a),
-    b: paddle(span.phase, :b),
-  }
-}
-
 pub view FlaggerCard(plan: Cycle) {
   live columns = [
     data_table.column("phase", "Phase", sortable: false),
@@ -68,7 +43,7 @@ pub view FlaggerCard(plan: Cycle) {
     data_table.column("a", "A shows", sortable: false),
     data_table.column("b", "B shows", sortable: false),
   ]
-  live steps = data_table.table(plan.spans().map(step), row => row.start, @columns)
+  live steps = data_table.table(card.steps(plan), row => row.start, @columns)
 
   <section class="panel" id="card">
     <header><h2>"The flaggers’ card"</h2><p>"Start a stopwatch as A turns to SLOW"</p></header>

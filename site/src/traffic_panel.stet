@@ -1,10 +1,10 @@
 // Plays the traffic on the road, with a line that marks the same moment on the diagram.
 import icons { Icon }
+import ./card { phase_name }
 import ./cycle { Cycle }
 import ./diagram { Diagram, Legend }
 import ./road { Road }
 import ./scene { Scene }
-import ./timing_panel { phase_name }
 import ./trips { travel_ms }
 import ./units { Units, stopwatch }
 

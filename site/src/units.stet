@@ -31,8 +31,21 @@ pub fn in_tenths(amount: Int, unit: Int) -> Text {
   if tenths % 10 == 0 { whole } else { "{whole}.{tenths % 10}" }
 }
 
+// The time that someone reads from minutes, a colon and two digits of seconds, or else -1.
+pub spec fn seconds_on(text: [u8]) -> Int {
+  (before, some(after)) = text.cut(':') else return -1
+  minutes = before.parse_digits(10) else return -1
+  seconds = after.parse_digits(10) else return -1
+  if after.size == 2 and seconds < 60 { minutes * 60 + seconds } else { -1 }
+}
+
 // A time as a stopwatch shows it.
-pub fn stopwatch(seconds: Int) -> Text { "{seconds / 60}:{(seconds % 60).zero_pad(2)}" }
+pub fn stopwatch(seconds: Int) -> Text {
+  require seconds >= 0
+  claim seconds_on(result) == seconds
+
+  "{seconds / 60}:{(seconds % 60).zero_pad(2)}"
+}
 
 pub fn duration(seconds: Int) -> Text {
   (minutes, rest) = (seconds / 60, seconds % 60)
