@@ -25,7 +25,9 @@ pub fn steps(plan: Cycle) -> List<Step> {
   // The steps run from 0:00 to the end of the cycle, and each starts as the last one finishes.
   claim result.size == 4
   claim seconds_on(result[0].start) == 0 and seconds_on(result[3].finish) == plan.seconds
-  claim every i in 1..4 { seconds_on(result[i].start) == seconds_on(result[i - 1].finish) }
+  claim every i in 1..4 {
+    seconds_on(result[i].start) == seconds_on(result[i - 1].finish)
+  }
 
   // Each end shows SLOW for just its own turn.
   claim result[0].a == "SLOW" and result[0].b == "STOP" and result[0].lasts() == plan.turns.a
@@ -33,8 +35,10 @@ pub fn steps(plan: Cycle) -> List<Step> {
 
   // After each turn, both show STOP for long enough to get a truck out, and then for the margin.
   claim every stop in [result[1], result[3]] {
-    stop.a == "STOP" and stop.b == "STOP"
-      and (stop.lasts() - plan.job.margin) * plan.job.speed >= (plan.job.length + truck_space) * 3600
+    stop.a == "STOP"
+      and stop.b == "STOP"
+      and (stop.lasts() - plan.job.margin) * plan.job.speed
+        >= (plan.job.length + truck_space) * 3600
   }
 
   plan.spans().map(step)

@@ -27,7 +27,9 @@ pub fn outlook(cycle: Cycle, end: End) -> Outlook {
   }
 
   claim if result is :steady(found) {
-    found.vehicles == stopped_vehicles(cycle, end)
+    found.average_wait == average_wait(cycle, end)
+      and found.longest_wait == held_seconds(cycle, end)
+      and found.vehicles == stopped_vehicles(cycle, end)
       and found.reach == found.vehicles * cycle.job.spacing()
       and found.surge_reach == surge_reach(cycle, end)
   }
@@ -41,6 +43,7 @@ pub fn moving_seconds(cycle: Cycle, end: End) -> Int { cycle.turns.at(end) - cyc
 fn held_seconds(cycle: Cycle, end: End) -> Int {
   // An end is held from when it's shown STOP until the first driver of its next turn moves off.
   claim cycle.closes(end) + result == cycle.seconds + cycle.opens(end) + cycle.job.start_up
+  claim 0 < result < cycle.seconds
 
   cycle.seconds - moving_seconds(cycle, end)
 }
@@ -134,9 +137,24 @@ fn steady(cycle: Cycle, end: End) -> Steady {
 // This is Webster's uniform delay, to the nearest second.
 fn average_wait(cycle: Cycle, end: End) -> Int {
   require cycle.keeps_up()
+  claim never panics
+
+  // A queue stands for `queued / whole` of the cycle, and those who come to it wait half the hold.
+  spec hold = held_seconds(cycle, end)
+  spec queued = hold * hour_ms
+  spec whole = cycle.seconds * (hour_ms - cycle.job.volume(end) * cycle.job.headway_ms())
+  claim (2 * result - 1) * whole <= queued * hold < (2 * result + 1) * whole
+
+  // It's never less than the wait for the turn alone, nor more than half the longest wait.
+  claim (2 * result + 1) * cycle.seconds > hold * hold
+  claim 0 <= 2 * result <= hold + 1
 
   held = held_seconds(cycle, end)
   divisor = 2 * cycle.seconds * (hour_ms - load_ms(cycle.job, end))
+
+  // The queue is gone within the cycle.
+  prove queued <= whole
+  prove queued * hold <= whole * hold
   (held * held * hour_ms + divisor / 2) / divisor
 }
 

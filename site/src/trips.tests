@@ -1,4 +1,5 @@
 import ./job { Length, Percent, Speed, foot }
+import ./turns { Turns }
 
 fn Trip.wait_ms(self) -> Int { @entered_ms - @due_ms }
 
@@ -43,6 +44,53 @@ test "the formulas agree with the vehicles' own waits" (
   expect (average_ms - queue.average_wait * 1000).abs() <= between_ms / 2 + 500
   stopped = trips.count(trip => not trip.stops.is_empty())
   expect 30 * (queue.vehicles - 2) < stopped <= 30 * queue.vehicles
+}
+
+// The same job, with the traffic that would fill `percent` of the given turns. Generated traffic is
+// mostly trifling or hopeless, and this brings it near to capacity.
+fn loaded(job: Job, wanted: Turns, percent: Int) -> Job {
+  a = wanted.a.clamp(job.shortest_turn, job.longest_turn)
+  b = wanted.b.clamp(job.shortest_turn, job.longest_turn)
+  each_takes = job.headway_ms() * (a + b + 2 * job.clearance()) * 100
+  Job {
+    ..job,
+    volume_a: min((a - job.start_up) * hour_ms * percent / each_takes, 3000),
+    volume_b: min((b - job.start_up) * hour_ms * percent / each_takes, 3000),
+  }
+}
+
+test "the waits and queue agree with the vehicles' own, at any closure that keeps up" (
+  job: Job,
+  wanted: Turns,
+  spare: Percent,
+  end: End,
+) {
+  cycle = Cycle(loaded(job, wanted, 100 - spare))
+  :steady(queue) = queues.outlook(cycle, end) else panic("some turns pass this traffic")
+  volume = cycle.job.volume(end)
+  if volume == 0 { return }
+
+  // Thin traffic is followed for longer, so that there are always 100 vehicles.
+  cycles = max((100 * 3600).ceil_div(volume * cycle.seconds), 10)
+  trips = follow(cycle, end, first_held_ms(cycle, end) + cycles * cycle.seconds * 1000)
+  (between_ms, headway_ms) = (hour_ms.ceil_div(volume), job.headway_ms())
+  longest_ms = queue.longest_wait * 1000
+
+  // Whole vehicles only sample the fluid's waits. A cycle's total can be out by half the longest
+  // wait where the queue starts, and by an eighth of the time between vehicles where it ends. Each
+  // can also save up to a headway, having no part of a vehicle ahead. The page rounds to a second.
+  error_ms = queue.average_wait * 1000 - trips.sum(trip => trip.wait_ms()) / trips.size
+  sampling_ms = (longest_ms / 2 + between_ms / 8) * between_ms / (cycle.seconds * 1000) + 500
+  expect -sampling_ms <= error_ms <= sampling_ms + headway_ms
+
+  expect trips.all(trip => trip.wait_ms() <= longest_ms)
+  expect trips.any(trip => trip.wait_ms() >= longest_ms - between_ms)
+
+  // Only those whose wait would be under a headway may get through without stopping.
+  stops = trips.flat_map(trip => trip.stops)
+  must_stop = (queue.vehicles - 1) * (longest_ms - headway_ms) / longest_ms - 1
+  expect cycles * must_stop <= stops.size <= cycles * queue.vehicles
+  expect stops.all(stop => stop.behind_flagger + job.spacing() <= queue.reach)
 }
 
 test "over capacity, vehicles pile up at the rate that the page says" {
