@@ -42,6 +42,21 @@ test "over capacity, the page gives the growth and no waiting time" {
   expect not tab.has_text(css(".ends"), "wait")
 }
 
+test "end B has its own growth and its own junction, in meters too" {
+  tab = open_tab("/")
+  tab.type("Traffic from A", "600")
+  tab.type("Traffic from B", "900")
+  tab.type("Junction behind A", "")
+  tab.type("Junction behind B", "6000")
+  tab.click("Meters")
+
+  // 3,870 ft is 1,179.6 m, and 5,790 ft is 1,764.8 m.
+  expect tab.texts(css(".ends .note")) == [
+    "That’s 1,180 m more standing traffic every hour.",
+    "That’s 1,765 m more standing traffic every hour. It reaches the junction in about 20 min.",
+  ]
+}
+
 test "a quiet end has no waiting time either, while the other is over capacity" {
   tab = open_tab("/")
   tab.type("Traffic from A", "1500")

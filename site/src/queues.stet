@@ -1,6 +1,6 @@
 // What a cycle means for the drivers at each end. Traffic is taken to arrive at an even rate.
 import ./cycle { Cycle }
-import ./job { End, Job, Length, hour_ms }
+import ./job { End, Job, Length, car_space, hour_ms, max_length }
 import ./turns { load_ms }
 
 // A queue that empties at every turn. Waits are in seconds, and `reach` is how far behind the
@@ -24,6 +24,8 @@ pub fn outlook(cycle: Cycle, end: End) -> Outlook {
   claim (result is :overloaded(_)) == any at: End { cycle.job.volume(at) > capacity(cycle, at) }
   claim if result is :overloaded(found) {
     found.vehicles_an_hour == max(cycle.job.volume(end) - capacity(cycle, end), 0)
+      and found.length_an_hour == found.vehicles_an_hour * cycle.job.spacing()
+      and found.seconds_to_junction == seconds_to_junction(cycle, end)
   }
 
   claim if result is :steady(found) {
@@ -167,8 +169,51 @@ fn growth(cycle: Cycle, end: End) -> Growth {
   }
 }
 
+// Whether more than `room` vehicles stop for the turn that comes after `turn_count` full ones. They
+// do if the last that fits is due before those ahead of it can have gone.
+spec fn overflows(cycle: Cycle, end: End, room: Int, turn_count: Int) -> Bool {
+  moving_ms = turn_count * moving_seconds(cycle, end) * 1000 + room * cycle.job.headway_ms()
+  held_ms = (turn_count + 1) * held_seconds(cycle, end) * 1000
+  moving_ms * hour_ms < load_ms(cycle.job, end) * (moving_ms + held_ms)
+}
+
+// How many vehicles go in `turn_count` full turns, counting one that has only started to.
+spec fn let_through(cycle: Cycle, end: End, turn_count: Int) -> Int {
+  headway_ms = cycle.job.headway_ms()
+  (turn_count * moving_seconds(cycle, end) * 1000 + headway_ms - 1) / headway_ms
+}
+
+// Whether an end's `number`th vehicle is `distance` from its flagger within a second of `seconds`.
+// One that's nearer than that from the start counts as zero.
+spec fn passes_at(job: Job, end: End, number: Int, distance: Int, seconds: Int) -> Bool {
+  // Vehicles come `speed / volume` apart, so both of these are multiplied by the volume.
+  to_cover = max(number * job.speed - distance * job.volume(end), 0)
+  an_hour = job.speed * job.volume(end)
+  (seconds - 1) * an_hour < to_cover * 3600 < (seconds + 1) * an_hour
+}
+
 // How long after this end is first held a vehicle has to stop in its junction, if one ever does.
 fn seconds_to_junction(cycle: Cycle, end: End) -> Int? {
+  claim never panics
+
+  // A growing queue always has a time, if there's a junction for it to reach.
+  claim if cycle.job.volume(end) > capacity(cycle, end) {
+    (result is none) == (cycle.job.junction(end) is none)
+  }
+
+  // It's when the last vehicle that fits goes by, in the first turn whose queue is too long.
+  claim match cycle.job.junction(end) {
+    none => result is none
+    some(distance) => {
+      fitting = distance / cycle.job.spacing()
+      match turns_until_overflow(cycle, end, fitting) {
+        none => result is none
+        some(count) => result is some(seconds)
+          and passes_at(cycle.job, end, let_through(cycle, end, count) + fitting, distance, seconds)
+      }
+    }
+  }
+
   job = cycle.job
   junction = try job.junction(end)
   if job.volume(end) == 0 { return none }
@@ -176,13 +221,37 @@ fn seconds_to_junction(cycle: Cycle, end: End) -> Int? {
   room = junction / job.spacing()
   turn_count = try turns_until_overflow(cycle, end, room)
   gone_through = (turn_count * moving_seconds(cycle, end) * 1000).ceil_div(job.headway_ms())
-  max((gone_through + room) * 3600 / job.volume(end) - junction * 3600 / job.speed, 0)
+  passing_time(job, end, gone_through + room, junction)
+}
+
+fn passing_time(job: Job, end: End, number: Int, distance: Length) -> Int {
+  require job.volume(end) > 0 and 0 <= number <= Int.max_value() / 3600
+  claim never panics
+  claim passes_at(job, end, number, distance, result)
+
+  (due, early) = (number * 3600 / job.volume(end), distance * 3600 / job.speed)
+  spec an_hour = job.speed * job.volume(end)
+  prove due * an_hour <= number * 3600 * job.speed < (due + 1) * an_hour
+  prove early * an_hour <= distance * 3600 * job.volume(end) < (early + 1) * an_hour
+  max(due - early, 0)
 }
 
 // How many turns go by before more than `room` vehicles have to stop for the next. This is the sum
 // in `stopped_vehicles`, with what each turn leaves behind added in, and multiplied out so that it
 // stays in whole numbers.
 fn turns_until_overflow(cycle: Cycle, end: End, room: Int) -> Int? {
+  require 0 <= room <= max_length / car_space
+  claim never panics
+  claim if result is some(first) { first >= 0 and overflows(cycle, end, room, first) }
+  claim every count: Int {
+    if count >= 0 and overflows(cycle, end, room, count) {
+      result is some(first) and first <= count
+    }
+  }
+
+  // Even the slowest growth gives a count that can be turned into a time without overflow.
+  claim if result is some(first) { first <= 150_000_000_000 }
+
   load = load_ms(cycle.job, end)
   space = room * cycle.job.headway_ms() * (hour_ms - load)
   first_queue = load * held_seconds(cycle, end) * 1000

@@ -114,3 +114,95 @@ test "a vehicle stops in the junction when the page says" {
   said = growth.seconds_to_junction else panic("a growing queue gets there")
   expect said <= (first_ms - first_held_ms(cycle, :a)) / 1000 <= said + 4
 }
+
+// How long after an end is first held a vehicle stops with its space further back than `distance`.
+fn first_stop_ms(cycle: Cycle, end: End, trips: [Trip], distance: Int) -> Int? {
+  stops = trips.filter_map(trip => trip.stops.first())
+  beyond = stops.filter(stop => stop.behind_flagger + cycle.job.spacing() > distance)
+  (try beyond.map(stop => stop.from_ms).min()) - first_held_ms(cycle, end)
+}
+
+// A slow queue can take months to reach a far junction, so it's only followed for this many cycles.
+const most_cycles = 20
+
+fn expect_timely_warning(cycle: Cycle, end: End) {
+  :overloaded(growth) = queues.outlook(cycle, end) else panic("this is too much traffic")
+  junction = cycle.job.junction(end) else panic("there's a junction")
+  watched_ms = most_cycles * cycle.seconds * 1000
+  until_ms = first_held_ms(cycle, end) + watched_ms + travel_ms(cycle.job, junction)
+  trips = follow(cycle, end, until_ms)
+
+  // No vehicle stops in the junction unannounced, or sooner than the page says.
+  if first_stop_ms(cycle, end, trips, junction) is some(blocked_ms) {
+    expect growth.seconds_to_junction is some(said) and said * 1000 <= max(blocked_ms, 0)
+  }
+
+  // Nor is it a false alarm. The whole vehicles can be one ahead of the fluid in leaving, and one
+  // behind in coming, which also spares those who would have joined while that one moved off.
+  said = growth.seconds_to_junction else return
+  spare_ms = hour_ms - turns.load_ms(cycle.job, end)
+  shortfall = if spare_ms > 0 { 1 + hour_ms.ceil_div(spare_ms) } else { 0 }
+  near = junction - shortfall * cycle.job.spacing()
+  if said * 1000 >= watched_ms or near < 0 { return }
+  next_ms = (said + 1) * 1000 + hour_ms.ceil_div(cycle.job.volume(end))
+  expect first_stop_ms(cycle, end, trips, near) is some(near_ms)
+    and near_ms <= next_ms + travel_ms(cycle.job, (shortfall + 1) * cycle.job.spacing())
+}
+
+type Turn = Int where 10 <= it <= 900
+
+// The same job with too much traffic at `busy`, and any amount up to that at the other end.
+fn overloaded(job: Job, busy: End, other_turn: Turn, excess: Percent) -> Job {
+  full = loaded(
+    job,
+    if busy == :a { Turns { a: 900, b: other_turn } } else { Turns { a: other_turn, b: 900 } },
+    100 + excess,
+  )
+  Job { ..full, volume_a: min(full.volume_a + 1, 3000), volume_b: min(full.volume_b + 1, 3000) }
+}
+
+test "at any closure over capacity, either junction is reached when the page says" (
+  job: Job,
+  junctions: (Length, Length),
+  busy: End,
+  other_turn: Turn,
+  excess: Percent,
+) {
+  set_time_limit(120s)
+  placed = Job { ..job, junction_a: junctions.0, junction_b: junctions.1 }
+  cycle = Cycle(overloaded(placed, busy, other_turn, excess))
+
+  // Some closures can pass the most traffic that can be entered.
+  if cycle.keeps_up() { return }
+  for end in End.all { expect_timely_warning(cycle, end) }
+}
+
+test "an end that keeps up is still warned if each of its queues reaches the junction" {
+  // End B is held for 241 s, in which 2.7 vehicles come. Just one fits, and it's due after 90 s.
+  cycle = Cycle(Job { volume_a: 1500, volume_b: 40, junction_b: 50 * foot })
+  expect queues.outlook(cycle, :b) == :overloaded(queues.Growth {
+    vehicles_an_hour: 0,
+    length_an_hour: 0,
+    seconds_to_junction: 89,
+  })
+
+  expect_timely_warning(cycle, :b)
+}
+
+test "at any closure over capacity, the standing traffic lengthens as the page says" (
+  job: Job,
+  busy: End,
+  other_turn: Turn,
+  excess: Percent,
+  end: End,
+) {
+  cycle = Cycle(overloaded(job, busy, other_turn, excess))
+  :overloaded(growth) = queues.outlook(cycle, end) else return
+  seconds = most_cycles * cycle.seconds
+  until_ms = first_held_ms(cycle, end) + seconds * 1000
+  waiting = follow(cycle, end, until_ms).count(trip => trip.entered_ms > until_ms)
+
+  // The rate is rounded up to a whole vehicle an hour. A count can be two short, or one over.
+  expect (waiting - 1) * job.spacing() * 3600 <= growth.length_an_hour * seconds
+  expect (growth.length_an_hour - job.spacing()) * seconds < (waiting + 2) * job.spacing() * 3600
+}
