@@ -1,6 +1,7 @@
 // The figures that can be entered, and how what's typed for each becomes part of a job.
 import ./job {
   End, Gap, Job, Length, LongestTurn, Margin, Percent, ShortestTurn, Speed, StartUp, Volume,
+  kilometer, meter,
 }
 import ./units { Units, in_tenths }
 
@@ -43,6 +44,15 @@ pub fn Field.unit_name(self, units: Units) -> Str {
 
 // What a job holds for each one of the units that are typed.
 pub fn Field.unit(self, units: Units) -> Int {
+  // It's the unit that's named beside the field.
+  claim result == match @unit_name(units) {
+    "ft" => 304_800
+    "m" => 1_000_000
+    "mph" => 1_609_344_000
+    "km/h" => 1_000_000_000
+    else => if self is :car_gap | :truck_gap { 10 } else { 1 }
+  }
+
   match @kind {
     :distance => units.length
     :speed => units.speed
@@ -90,8 +100,45 @@ pub fn Field.written(self, job: Job, units: Units) -> Text {
   in_tenths(@amount(job) else return "", @unit(units))
 }
 
+// The least and the most that a field can take, as a job holds them.
+spec fn Field.range(self) -> (Int, Int) {
+  match self {
+    :length | :junction_a | :junction_b => (10 * meter, 10 * kilometer)
+    :speed => (5 * kilometer, 120 * kilometer)
+    :volume_a | :volume_b => (0, 3000)
+    :trucks | :surge => (0, 100)
+    :margin => (0, 120)
+    :start_up => (0, 9)
+    :shortest_turn => (10, 60)
+    :longest_turn => (60, 900)
+    :car_gap | :truck_gap => (5, 100)
+  }
+}
+
+// Whether the text is a figure in this field's range, which a job can hold without rounding.
+spec fn Field.takes(self, units: Units, text: [u8]) -> Bool {
+  typed = hundredths_in(text) else return false
+  scaled = typed * @unit(units)
+  scaled % 100 == 0 and @range().0 * 100 <= scaled <= @range().1 * 100
+}
+
 // The job with this field set to what was typed, or none if that isn't a figure that it can take.
 pub fn Field.entered(self, job: Job, units: Units, text: Str) -> Job? {
+  spec is_cleared = text.is_blank() and self is :junction_a | :junction_b
+  claim (result is not none) == (is_cleared or @takes(units, text))
+
+  // This field holds exactly what was typed, and no other changes.
+  claim if result is some(changed) {
+    match @amount(changed) {
+      none => is_cleared
+      some(held) => hundredths_in(text) is some(typed) and held * 100 == typed * @unit(units)
+    }
+  }
+
+  claim if result is some(changed) {
+    every other: Field { other == self or other.amount(changed) == other.amount(job) }
+  }
+
   if text.is_blank() and self == :junction_a { return Job { ..job, junction_a: none } }
   if text.is_blank() and self == :junction_b { return Job { ..job, junction_b: none } }
 
@@ -114,16 +161,71 @@ pub fn Field.entered(self, job: Job, units: Units, text: Str) -> Job? {
   }
 }
 
+// The number that a text spells, in hundredths. It's digits, with commas at every thousand or none,
+// and up to two decimals.
+spec fn hundredths_in(text: [u8]) -> Int? {
+  (before, after) = text.trim().cut('.')
+  (digits, decimals) = (before.filter(c => c != ','), after else [])
+  if digits.size + decimals.size == 0 or decimals.size > 2 { return none }
+  if not every c in digits + decimals { '0' <= c <= '9' } { return none }
+
+  whole = value_of_digits(digits, 10)
+  if before.has(',') and before != decimal_with_commas(whole) { return none }
+  whole * 100 + value_of_digits(decimals, 10) * if decimals.size == 1 { 10 } else { 1 }
+}
+
 // Reads "1,250", "12." or "243.84" exactly. "1,5" and "1.500" mean different things in different
 // countries, so they're refused.
 fn read_amount(text: Str, unit: Int) -> Int? {
+  require unit >= 1
+  claim match hundredths_in(text) {
+    some(typed) if typed * unit % 100 == 0 and typed * unit <= Int.max_value() =>
+      result is some(amount) and amount * 100 == typed * unit
+    else => result is none
+  }
+
   (before, after) = text.trim().cut('.')
   decimals = after else ""
   if decimals.size > 2 or (before.is_empty() and decimals.is_empty()) { return none }
 
+  proof replacing_drops_commas(before)
+  proof padding_makes_hundredths(before.bytes.filter(c => c != ','), decimals)
   hundredths = try "{before.replace(",", "")}{decimals.pad_end(2, fill: '0')}".parse_digits(10)
   if before.has(',') and before != (hundredths / 100).with_commas() { return none }
 
   scaled = try hundredths.checked_mul(unit)
   if scaled % 100 == 0 { scaled / 100 } else { none }
+}
+
+// A whole number means itself, whether it's typed plainly or with commas, as a slider enters it.
+pub proof fn whole_numbers_read_back(number: Int) {
+  require number >= 0
+  claim hundredths_in("{number}") == number * 100
+  claim hundredths_in(number.with_commas()) == number * 100
+
+  decimal_without_commas(number)
+  decimal_back(number)
+}
+
+proof fn replacing_drops_commas(text: [u8]) {
+  decreases text.size
+  claim text.replace(",", "") == text.filter(c => c != ',')
+
+  if text.find_bytes(",") is some(at) {
+    replacing_drops_commas(text[at + 1..])
+    prove text == text[..at] + [','] + text[at + 1..]
+  }
+}
+
+// With its decimals padded to two places, a number's digits spell it in hundredths.
+proof fn padding_makes_hundredths(digits: [u8], decimals: [u8]) {
+  require decimals.size <= 2
+
+  spec joined = digits + decimals.pad_end(2, '0')
+  spec is_number = every c in digits + decimals { '0' <= c <= '9' }
+  spec fraction = value_of_digits(decimals, 10) * if decimals.size == 1 { 10 } else { 1 }
+  claim is_number == every c in joined { digit_of(c) < 10 }
+  claim if is_number {
+    fraction < 100 and value_of_digits(joined, 10) == value_of_digits(digits, 10) * 100 + fraction
+  }
 }

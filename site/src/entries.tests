@@ -44,3 +44,12 @@ test "each field takes the range that its advice gives, and changes nothing else
 test "no text makes a field panic" (field: Field, units: Units, text: Text) {
   _ = field.entered(Job {}, units, text)
 }
+
+type Hundredths = Int where 3300 <= it <= 1_000_000
+
+test "a distance with decimals is read exactly" (typed: Hundredths, has_commas: Bool) {
+  whole = if has_commas { (typed / 100).with_commas() } else { "{typed / 100}" }
+  text = "{whole}.{(typed % 100).zero_pad(2)}"
+  expect Field.length.entered(Job {}, :us, text) == Job { length: typed * 3048 }
+  expect Field.length.entered(Job {}, :metric, text) == Job { length: typed * 10_000 }
+}
