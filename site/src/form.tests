@@ -36,3 +36,29 @@ test "the assumptions can be changed" {
   tab.type("Safety margin", "12")
   expect tab.texts(css(".phases dd"))[1] == "36 s"
 }
+
+test "every field reaches its own part of the job" {
+  typing = [
+    ("Closure length", "1,200.5"), ("Speed through it", "30"), ("Share of trucks", "17"),
+    ("Traffic from A", "310"), ("Traffic from B", "270"), ("Junction behind A", "900"),
+    ("Junction behind B", "700"), ("Safety margin", "7"), ("Start-up delay", "4"),
+    ("Shortest turn", "15"), ("Longest turn", "240"), ("Car following gap", "1.9"),
+    ("Truck following gap", "3.1"), ("Surge allowance", "35"),
+  ]
+
+  tab = open_tab("/")
+  tab.click("Assumptions")
+  for (label, text) in typing { tab.type(label, text) }
+  tab.set_printing(true)
+  expect tab.texts(css("#entered dd")).join("; ")
+    == "1,200.5 ft; 30 mph; 17 %; 310 veh/h; 270 veh/h; "
+      + "900 ft; 700 ft; 7 s; 4 s; 15 s; 240 s; 1.9 s; 3.1 s; 35 %"
+
+  // 1,275.5 ft at 44 ft/s takes 29 s. A cycle of 151 s brings 13.0 and 11.3 vehicles, which at
+  // 2.866 s each need 41.3 s and 36.5 s. Of those, 13 and 12 stop, in 33.5 ft each.
+  expect tab.texts(css(".phases dd")) == ["42 s", "36 s", "37 s", "36 s"]
+  expect tab.texts(css(".ends .note")) == [
+    "That’s 13 vehicles. Allow 588 ft for a surge, which is 312 ft short of the junction.",
+    "That’s 12 vehicles. Allow 543 ft for a surge, which is 157 ft short of the junction.",
+  ]
+}

@@ -16,6 +16,11 @@ pub var shown_units = linked().units
 // A field that has been typed in keeps its text, even if that's half finished.
 var typed = Map<Field, Text>()
 
+// The job has every figure that stands typed in a field, unless that figure is refused.
+tested claim every field, text in @typed {
+  (field.entered(@current, @shown_units, text) else @current) == @current
+}
+
 pub live plan = Cycle(@current)
 pub live longest = limit.longest_whole_closure(@current, @shown_units)
 
