@@ -138,7 +138,6 @@ pub proof fn lengthening_cures_nothing(job: Job, short: Length, long: Length, en
   claim if not has_room(shorter, end) { not has_room(longer, end) }
 
   if longer.keeps_up() {
-    prove shorter.job.clearance() <= longer.job.clearance()
     turns.quicker_clearing_keeps_up(longer.turns, shorter.job, longer.job)
     queues.shorter_hold_shortens_queue(shorter, longer, end)
   }

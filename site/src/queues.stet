@@ -81,7 +81,6 @@ pub fn stopped_vehicles(cycle: Cycle, end: End) -> Int {
   arrivals = cycle.job.volume(end) * held_seconds(cycle, end) * 1000
   spare_ms = hour_ms - load_ms(cycle.job, end)
   prove spare_ms > 0 and held_seconds(cycle, end) * hour_ms <= cycle.seconds * spare_ms
-  prove arrivals * 3600 <= cycle.job.volume(end) * cycle.seconds * spare_ms
   arrivals.ceil_div(spare_ms)
 }
 
@@ -230,6 +229,8 @@ fn passing_time(job: Job, end: End, number: Int, distance: Length) -> Int {
   claim passes_at(job, end, number, distance, result)
 
   (due, early) = (number * 3600 / job.volume(end), distance * 3600 / job.speed)
+
+  // Each is rounded down by less than a second, so their difference is out by less than one.
   spec an_hour = job.speed * job.volume(end)
   prove due * an_hour <= number * 3600 * job.speed < (due + 1) * an_hour
   prove early * an_hour <= distance * 3600 * job.volume(end) < (early + 1) * an_hour

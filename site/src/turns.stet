@@ -30,11 +30,6 @@ pub proof fn quicker_clearing_keeps_up(turns: Turns, short: Job, long: Job) {
   require short == Job { ..long, length: short.length }
   require short.clearance() <= long.clearance() and turns.keep_up(long)
   claim turns.keep_up(short)
-
-  prove short.headway_ms() == long.headway_ms()
-
-  mul_monotonic(short.clearance(), long.clearance(), load_ms(long, :a))
-  mul_monotonic(short.clearance(), long.clearance(), load_ms(long, :b))
 }
 
 // The shortest turns that keep up with both ends, if any do. A second more for one end is a second
