@@ -24,6 +24,8 @@ The brief leaves these open, so they were decided here.
   180 s, and the other a share in proportion to its traffic.
 - **What if only one end is over capacity?** Neither end is given a waiting time.
 - **When is a junction clear?** When a queue 50% longer than usual would end at it, or short of it.
+- **What if the longest closure is between 10 m and 33 ft?** No whole number of feet that can be
+  entered works, so in feet the answer is "None".
 - **Are the assumed figures right for your road?** They're plausible round numbers, and haven't been
   checked against field counts or any agency's manual. A car takes up 25 ft and a truck 75 ft. The
   rest, including those above, can be changed under Assumptions.
@@ -39,26 +41,54 @@ These hold within that model, for every job that can be entered. The files are i
   last instant of its turn, has been wholly out for the safety margin before any is let in from the
   other end. That holds over capacity too. (cycle.stet)
 - **The phases add up exactly to the cycle,** in whole seconds, with no gap or overlap. (cycle.stet)
+- **The flaggers' card keeps both of those rules.** Going by the times as they're written, its rows
+  fill the cycle, each end shows SLOW for just its own turn, and then both show STOP for long enough
+  to get a truck out, plus the margin. (card.stet, units.stet)
 - **The turns are the shortest that keep up.** If any allowed turns would pass a whole cycle's
-  traffic, the chosen ones do, and neither is longer. (turns.stet, cycle.stet)
+  traffic, the chosen ones do, and neither is longer. Each vehicle takes the average following gap,
+  plus the time to cover its space. (turns.stet, cycle.stet, job.stet)
+- **A queue has room for all who stop,** including those who join while its front moves off, rounded
+  up to a whole vehicle. Its length in a surge adds just the surge allowance. (queues.stet)
+- **The waits follow their formulas.** The longest runs from STOP until the first driver moves off.
+  The average is Webster's uniform delay to the nearest second, and is at most half the longest,
+  rounded up. (queues.stet)
 - **Over capacity there's a rate of growth, and no waiting time.** That's so exactly when either end
-  has more traffic than its turns pass, and an end's rate is its excess. (queues.stet)
-- **The longest closure is the longest.** Every length up to it keeps up, with each queue's
-  worked-out length clear of its junction, and no greater length does. That queue length has room
-  at least for all who arrive while the flagger shows STOP. (limit.stet, queues.stet)
+  has more traffic than its turns pass. An end's rate is its excess, and its growth in length is the
+  space that those vehicles take up. (queues.stet)
+- **A growing queue is always given a time to reach its junction,** if it has one. To within a
+  second, that's when the last vehicle that fits passes the junction, in the first turn whose queue
+  is too long. (queues.stet)
+- **The longest closure is the longest,** in whole feet or meters. Every length up to it keeps up,
+  with each queue clear of its junction in a surge, and no greater whole length does. The obstacle
+  that's named is the one at the next whole length, or at 10 km if that comes first, and no longer
+  closure is free of it. (limit.stet)
+- **A field takes exactly what's typed,** in the unit that's named beside it, and changes no other
+  figure. It accepts every plain number in its range that needs no rounding, with up to two decimals
+  and with commas at every thousand or none. It refuses all else, but for a blank junction, which
+  means none. (entries.stet)
 - No vehicle that's followed for the drawings is let in on STOP. (trips.stet)
 - A job's text in a link reads back as the same job. (link.stet)
 
+The proofs stop at the values that the views are given, and at the text that a field hands over.
+Those about waits and queues treat traffic as a steady stream, which can hold part of a vehicle.
+
 ## What's only tested
 
-- The time between vehicles, the waits, the exact length of a queue, and how soon a growing queue
-  reaches its junction. They're compared with worked examples, and the last three with a simulation
-  of single vehicles.
+- That whole vehicles behave as that stream does. Both ends of generated jobs are compared with a
+  simulation of single vehicles, in trips.tests, which gives the reason for each tolerance.
+  - None waits longer or stops further back than the page says. Their average wait is close to the
+    page's, though less so in thin traffic.
+  - Over capacity, they're followed for 20 cycles. They pile up at the page's rate, and none stops in
+    a junction sooner than it says. It can be early, by many cycles if the queue grows very slowly.
 - All that the page shows. Tests read back the figures, the tables, the diagram, the road and the
-  chart. Queues are rounded up, and the room that's left is rounded down.
-- Reading what's typed. No plan shows while a field is unfinished or out of range, and switching
-  units never changes the job.
+  chart. The flaggers' card is also read after changes, over capacity, for the longest cycle and as
+  it's printed. Queues are rounded up, and the room that's left is rounded down.
+- That the plan is for what's typed. Each field reaches its own part of the job, and after every
+  event of a page test, the job must have each typed figure that isn't refused (worksheet.stet). No
+  plan shows while a field is unfinished or out of range, and switching units never changes the job.
 - Playback, links, printing, fitting a phone, and that generated jobs cause no panic.
+
+A link's figures are checked against their ranges at run time, as it's opened.
 
 ## Stet's parts
 
