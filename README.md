@@ -60,8 +60,8 @@ These hold within that model, for every job that can be entered. The files are i
   is too long. (queues.stet)
 - **The longest closure is the longest,** in whole feet or meters. Every length up to it keeps up,
   with each queue clear of its junction in a surge, and no greater whole length does. The obstacle
-  that's named is the one at the next whole length, or at 10 km if that comes first, and no longer
-  closure is free of it. (limit.stet)
+  that's named is the one at the next whole length, or at 10 km if that comes first. Every longer
+  closure meets it too, or is over capacity. (limit.stet)
 - **A field takes exactly what's typed,** in the unit that's named beside it, and changes no other
   figure. It accepts every plain number in its range that needs no rounding, with up to two decimals
   and with commas at every thousand or none. It refuses all else, but for a blank junction, which
