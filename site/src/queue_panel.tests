@@ -65,6 +65,21 @@ test "a quiet end has no waiting time either, while the other is over capacity" 
   expect not tab.has_text(css(".ends"), "wait")
 }
 
+test "a foot more of closure doesn't put off the blocking of a junction" {
+  tab = open_tab("/")
+  tab.type("Junction behind A", "2500")
+  tab.type("Junction behind B", "2000")
+  tab.type("Closure length", "5131")
+  expect tab.texts(css(".ends strong")) == ["695 ft past the junction", "295 ft past the junction"]
+
+  // With room for a surge, 55 vehicles fit behind A and 44 behind B. The last of them are due after
+  // 471 s and 528 s, and get to the back of their queues 45 s and 36 s sooner.
+  tab.type("Closure length", "5132")
+  expect tab.is_visible("Demand exceeds capacity.")
+  expect tab.has_text(css("#queue-a"), "the junction in about 7 min.")
+  expect tab.has_text(css("#queue-b"), "the junction in about 8 min.")
+}
+
 test "an end with no traffic has no figures" {
   tab = open_tab("/")
   tab.type("Traffic from B", "0")
