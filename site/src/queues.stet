@@ -223,6 +223,17 @@ fn seconds_to_junction(cycle: Cycle, end: End) -> Int? {
   passing_time(job, end, gone_through + room, junction)
 }
 
+// A queue that would block its junction at a closure that keeps up is no safer over capacity. If
+// more than `count` vehicles stop in the first queue, and a surge in that many wouldn't fit, then
+// the warning is for no later than they come.
+pub proof fn overload_hides_no_blocked_junction(cycle: Cycle, end: End, count: Size) {
+  spec job = cycle.job
+  require not has_caught_up(cycle, end, count)
+  require job.junction(end) is some(distance)
+    and (count + 1) * job.spacing() * (100 + job.surge_percent) > distance * 100
+  claim seconds_to_junction(cycle, end) is some(seconds) and seconds * job.volume(end) <= count * 3600
+}
+
 fn passing_time(job: Job, end: End, number: Int, distance: Length) -> Int {
   require job.volume(end) > 0 and 0 <= number <= Int.max_value() / 3600
   claim never panics

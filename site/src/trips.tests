@@ -132,8 +132,9 @@ fn expect_timely_warning(cycle: Cycle, end: End) {
   until_ms = first_held_ms(cycle, end) + watched_ms + travel_ms(cycle.job, junction)
   trips = follow(cycle, end, until_ms)
 
-  // No vehicle stops in the junction unannounced, or sooner than the page says.
-  if first_stop_ms(cycle, end, trips, junction) is some(blocked_ms) {
+  // No queue comes within a surge of the junction unannounced, or sooner than the page says.
+  clear = junction * 100 / (100 + cycle.job.surge_percent)
+  if first_stop_ms(cycle, end, trips, clear) is some(blocked_ms) {
     expect growth.seconds_to_junction is some(said) and said * 1000 <= max(blocked_ms, 0)
   }
 
@@ -142,7 +143,7 @@ fn expect_timely_warning(cycle: Cycle, end: End) {
   said = growth.seconds_to_junction else return
   spare_ms = hour_ms - turns.load_ms(cycle.job, end)
   shortfall = if spare_ms > 0 { 1 + hour_ms.ceil_div(spare_ms) } else { 0 }
-  near = junction - shortfall * cycle.job.spacing()
+  near = clear - shortfall * cycle.job.spacing()
   if said * 1000 >= watched_ms or near < 0 { return }
   next_ms = (said + 1) * 1000 + hour_ms.ceil_div(cycle.job.volume(end))
   expect first_stop_ms(cycle, end, trips, near) is some(near_ms)
