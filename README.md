@@ -24,6 +24,7 @@ The brief leaves these open, so they were decided here.
   180 s, and the other a share in proportion to its traffic.
 - **What if only one end is over capacity?** Neither end is given a waiting time.
 - **When is a junction clear?** When a queue 50% longer than usual would end at it, or short of it.
+  That goes for a closure that's over capacity too.
 - **What if the longest closure is between 10 m and 33 ft?** No whole number of feet that can be
   entered works, so in feet the answer is "None".
 - **Are the assumed figures right for your road?** They're plausible round numbers, and haven't been
@@ -55,9 +56,10 @@ These hold within that model, for every job that can be entered. The files are i
 - **Over capacity there's a rate of growth, and no waiting time.** That's so exactly when either end
   has more traffic than its turns pass. An end's rate is its excess, and its growth in length is the
   space that those vehicles take up. (queues.stet)
-- **A growing queue is always given a time to reach its junction,** if it has one. To within a
-  second, that's when the last vehicle that fits passes the junction, in the first turn whose queue
-  is too long. (queues.stet)
+- **A growing queue is always given a time at which a surge can block its junction,** if it has one.
+  To within a second, that's when the last vehicle that fits arrives, in the first turn whose queue
+  leaves no room for a surge. An end that keeps up is warned too, if its first queue leaves none.
+  (queues.stet)
 - **The longest closure is the longest,** in whole feet or meters. Every length up to it keeps up,
   with each queue clear of its junction in a surge, and no greater whole length does. The obstacle
   that's named is the one at the next whole length, or at 10 km if that comes first. Every longer
@@ -78,8 +80,9 @@ Those about waits and queues treat traffic as a steady stream, which can hold pa
   simulation of single vehicles, in trips.tests, which gives the reason for each tolerance.
   - None waits longer or stops further back than the page says. Their average wait is close to the
     page's, though less so in thin traffic.
-  - Over capacity, they're followed for 20 cycles. They pile up at the page's rate, and none stops in
-    a junction sooner than it says. It can be early, by many cycles if the queue grows very slowly.
+  - Over capacity, they're followed for 20 cycles. They pile up at the page's rate, and none stops
+    within a surge of a junction sooner than it says.
+    It can be early, by many cycles if the queue grows very slowly.
 - All that the page shows. Tests read back the figures, the tables, the diagram, the road and the
   chart. The flaggers' card is also read after changes, over capacity, for the longest cycle and as
   it's printed. Queues are rounded up, and the room that's left is rounded down.

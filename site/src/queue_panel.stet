@@ -102,7 +102,7 @@ view GrowingQueue(plan: Cycle, end: End, growth: Growth, units: Units) {
       "That’s {units.rounded_up(growth.length_an_hour)} more standing traffic every hour."
     }
     if growth.seconds_to_junction is some(seconds) {
-      <strong class="bad">" It reaches the junction in {roughly(seconds)}."</strong>
+      <strong class="bad">" A surge can block the junction in {roughly(seconds)}."</strong>
     }
   </p>
 }

@@ -36,7 +36,7 @@ test "over capacity, the page gives the growth and no waiting time" {
   expect tab.texts(css("#queue-a dd")) == ["707 veh/h", "193 veh/h"]
   expect tab.texts(css("#queue-b dd")) == ["471 veh/h", "129 veh/h"]
   expect tab.texts(css(".ends .note")) == [
-    "That’s 5,790 ft more standing traffic every hour. It reaches the junction in about 1 min.",
+    "That’s 5,790 ft more standing traffic every hour. A surge can block the junction in about 1 min.",
     "That’s 3,870 ft more standing traffic every hour.",
   ]
   expect not tab.has_text(css(".ends"), "wait")
@@ -53,7 +53,7 @@ test "end B has its own growth and its own junction, in meters too" {
   // 3,870 ft is 1,179.6 m, and 5,790 ft is 1,764.8 m.
   expect tab.texts(css(".ends .note")) == [
     "That’s 1,180 m more standing traffic every hour.",
-    "That’s 1,765 m more standing traffic every hour. It reaches the junction in about 20 min.",
+    "That’s 1,765 m more standing traffic every hour. A surge can block the junction in about 11 min.",
   ]
 }
 

@@ -191,7 +191,17 @@ spec fn passes_at(job: Job, end: End, number: Int, distance: Int, seconds: Int) 
   (seconds - 1) * an_hour < to_cover * 3600 < (seconds + 1) * an_hour
 }
 
-// How long after this end is first held a vehicle has to stop in its junction, if one ever does.
+// The longest that a queue may usually be, if it has to end within `distance` in a surge.
+fn usual_room(job: Job, distance: Length) -> Int {
+  claim result * (100 + job.surge_percent) <= distance * 100
+  claim (result + 1) * (100 + job.surge_percent) > distance * 100
+  claim 0 < result <= distance
+
+  distance * 100 / (100 + job.surge_percent)
+}
+
+// How long after this end is first held a surge in its queue can block its junction, if it ever
+// can.
 fn seconds_to_junction(cycle: Cycle, end: End) -> Int? {
   claim never panics
 
@@ -204,23 +214,24 @@ fn seconds_to_junction(cycle: Cycle, end: End) -> Int? {
   claim match cycle.job.junction(end) {
     none => result is none
     some(distance) => {
-      fitting = distance / cycle.job.spacing()
+      clear = usual_room(cycle.job, distance)
+      fitting = clear / cycle.job.spacing()
       match turns_until_overflow(cycle, end, fitting) {
         none => result is none
         some(count) => result is some(seconds)
-          and passes_at(cycle.job, end, let_through(cycle, end, count) + fitting, distance, seconds)
+          and passes_at(cycle.job, end, let_through(cycle, end, count) + fitting, clear, seconds)
       }
     }
   }
 
   job = cycle.job
-  junction = try job.junction(end)
+  reach = usual_room(job, try job.junction(end))
   if job.volume(end) == 0 { return none }
 
-  room = junction / job.spacing()
+  room = reach / job.spacing()
   turn_count = try turns_until_overflow(cycle, end, room)
   gone_through = (turn_count * moving_seconds(cycle, end) * 1000).ceil_div(job.headway_ms())
-  passing_time(job, end, gone_through + room, junction)
+  passing_time(job, end, gone_through + room, reach)
 }
 
 // A queue that would block its junction at a closure that keeps up is no safer over capacity. If
@@ -228,13 +239,29 @@ fn seconds_to_junction(cycle: Cycle, end: End) -> Int? {
 // the warning is for no later than they come.
 pub proof fn overload_hides_no_blocked_junction(cycle: Cycle, end: End, count: Size) {
   spec job = cycle.job
+
   require not has_caught_up(cycle, end, count)
   require job.junction(end) is some(distance)
     and (count + 1) * job.spacing() * (100 + job.surge_percent) > distance * 100
-  claim seconds_to_junction(cycle, end) is some(seconds) and seconds * job.volume(end) <= count * 3600
+
+  claim seconds_to_junction(cycle, end) is some(seconds)
+    and seconds * job.volume(end) <= count * 3600
+
+  if job.junction(end) is some(junction) {
+    fitting = usual_room(job, junction) / job.spacing()
+    prove fitting <= count
+
+    // Fewer vehicles have had less time to catch up.
+    spare_ms = hour_ms - load_ms(job, end)
+    if spare_ms >= 0 { mul_monotonic(fitting, count, spare_ms) }
+    prove not has_caught_up(cycle, end, fitting)
+    prove overflows(cycle, end, fitting, 0)
+    prove turns_until_overflow(cycle, end, fitting) == 0
+  }
 }
 
-fn passing_time(job: Job, end: End, number: Int, distance: Length) -> Int {
+fn passing_time(job: Job, end: End, number: Int, distance: Int) -> Int {
+  require 0 <= distance <= max_length
   require job.volume(end) > 0 and 0 <= number <= Int.max_value() / 3600
   claim never panics
   claim passes_at(job, end, number, distance, result)

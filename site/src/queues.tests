@@ -51,15 +51,22 @@ test "a quiet end gets no waiting time while the other is over capacity" {
 
 test "a near junction is reached by the very first queue" {
   // 33 vehicles fit. The next is due at the flagger after 132 s, and at the junction 27 s sooner.
-  cycle = Cycle(Job { volume_a: 900, volume_b: 600, junction_a: 1000 * foot })
-  expect seconds_to_junction(cycle, :a) == 105
+  job = Job { volume_a: 900, volume_b: 600, junction_a: 1000 * foot }
+  expect seconds_to_junction(Cycle(Job { ..job, surge_percent: 0 }), :a) == 105
+
+  // With room for a surge, 22 fit in 667 ft, and that's 88 − 18 s.
+  expect seconds_to_junction(Cycle(job), :a) == 70
 }
 
 test "a far junction is reached once enough has been left behind" {
   // 200 vehicles fit. The first queue stops 122, and each later one 51.5 more, so the third
   // overflows. By then 142 have gone through, and the 342nd passes the junction at 1368 − 163 s.
-  cycle = Cycle(Job { volume_a: 900, volume_b: 600, junction_a: 6000 * foot })
-  expect seconds_to_junction(cycle, :a) == 1205
+  job = Job { volume_a: 900, volume_b: 600, junction_a: 6000 * foot }
+  expect seconds_to_junction(Cycle(Job { ..job, surge_percent: 0 }), :a) == 1205
+
+  // With room for a surge, 133 fit in 4,000 ft, so the second overflows. The 204th is there at
+  // 816 − 109 s.
+  expect seconds_to_junction(Cycle(job), :a) == 707
 }
 
 test "every job has an outlook that makes sense" (job: Job, end: End) {

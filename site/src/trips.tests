@@ -104,7 +104,8 @@ test "over capacity, vehicles pile up at the rate that the page says" {
 
 test "a vehicle stops in the junction when the page says" {
   junction = each(300, 1000, 4000, 6000, 12_000) * foot
-  cycle = Cycle(Job { volume_a: 900, volume_b: 600, junction_a: Length.of(junction) })
+  cycle =
+    Cycle(Job { volume_a: 900, volume_b: 600, junction_a: Length.of(junction), surge_percent: 0 })
   :overloaded(growth) = queues.outlook(cycle, :a) else panic("this is too much traffic")
   stops = follow(cycle, :a, hour_ms).flat_map(trip => trip.stops)
   blocking = stops.filter(stop => stop.behind_flagger + cycle.job.spacing() > junction)
@@ -184,7 +185,7 @@ test "an end that keeps up is still warned if each of its queues reaches the jun
   expect queues.outlook(cycle, :b) == :overloaded(queues.Growth {
     vehicles_an_hour: 0,
     length_an_hour: 0,
-    seconds_to_junction: 89,
+    seconds_to_junction: 90,
   })
 
   expect_timely_warning(cycle, :b)
