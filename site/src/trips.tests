@@ -102,6 +102,20 @@ test "over capacity, vehicles pile up at the rate that the page says" {
   expect (waiting - growth.vehicles_an_hour).abs() <= 2
 }
 
+test "over capacity, the back of the queue moves as far in an hour as the page says" {
+  cycle = Cycle(Job { volume_a: 900, volume_b: 600 })
+  :overloaded(growth) = queues.outlook(cycle, :a) else panic("this is too much traffic")
+  stops = follow(cycle, :a, 4 * hour_ms).filter_map(trip => trip.stops.first())
+  reaches = [1, 2, 3].filter_map(hours => {
+    stops.filter(stop => stop.from_ms <= hours * hour_ms).map(stop => stop.behind_flagger).max()
+  })
+
+  // That's some 12,600 ft an hour. It moves in fits and starts, so no one hour is quite the
+  // average.
+  expect reaches == [14_370 * foot, 26_940 * foot, 39_570 * foot]
+  expect growth.length_an_hour / (100 * foot) == 125
+}
+
 test "a vehicle stops in the junction when the page says" {
   junction = each(300, 1000, 4000, 6000, 12_000) * foot
   cycle =
