@@ -222,3 +222,36 @@ test "at any closure over capacity, the standing traffic lengthens as the page s
   expect (waiting - 1) * job.spacing() * 3600 <= growth.length_an_hour * seconds
   expect (growth.length_an_hour - job.spacing()) * seconds < (waiting + 2) * job.spacing() * 3600
 }
+
+// How far from the flagger a driver meets the back of a queue that has lengthened at an even rate.
+fn meeting_place(job: Job, length_an_hour: Int, due_after_ms: Int) -> F64 {
+  (back, driver) = (F64(length_an_hour), F64(job.speed))
+  driver * F64(due_after_ms) / F64(hour_ms) * back / (back + driver)
+}
+
+test "at any closure over capacity, drivers meet the queue where its growth says" (
+  job: Job,
+  busy: End,
+  other_turn: Turn,
+  excess: Percent?,
+  end: End,
+) {
+  set_time_limit(120s)
+
+  // The generated traffic itself is tried too, since it can be far beyond capacity.
+  cycle = Cycle(excess.map(percent => overloaded(job, busy, other_turn, percent)) else job)
+  :overloaded(growth) = queues.outlook(cycle, end) else return
+  start_ms = first_held_ms(cycle, end)
+
+  // The back of a queue runs ahead of its average by up to one turn's vehicles, and then drops
+  // back. Whole vehicles can put it out by two more, and the rate is rounded up to a whole one.
+  space = F64(job.spacing())
+  swing = F64(moving_seconds(cycle, end) * 1000) / F64(job.headway_ms()) * space
+  least_share = 1.0 - 1.0 / F64(max(growth.vehicles_an_hour, 1))
+  for trip in follow(cycle, end, start_ms + most_cycles * cycle.seconds * 1000) {
+    stop = trip.stops.first() else continue
+    expected = meeting_place(job, growth.length_an_hour, trip.due_ms - start_ms)
+    expect F64(stop.behind_flagger) >= expected * least_share - 2.0 * space
+    expect F64(stop.behind_flagger) <= expected + swing + 2.0 * space
+  }
+}
