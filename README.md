@@ -54,8 +54,9 @@ These hold within that model, for every job that can be entered. The files are i
   The average is Webster's uniform delay to the nearest second, and is at most half the longest,
   rounded up. (queues.stet)
 - **Over capacity there's a rate of growth, and no waiting time.** That's so exactly when either end
-  has more traffic than its turns pass. An end's rate is its excess, and its growth in length is the
-  space that those vehicles take up. (queues.stet)
+  has more traffic than its turns pass. An end's rate is its excess. Its growth in length, where
+  there's a figure, is at least the space that those vehicles take up. How much more is only tested.
+  (queues.stet)
 - **A growing queue is always given a time at which a surge can block its junction,** if it has one.
   To within a second, that's when the last vehicle that fits arrives, in the first turn whose queue
   leaves no room for a surge. An end that keeps up is warned too, if its first queue leaves none.
@@ -80,9 +81,9 @@ Those about waits and queues treat traffic as a steady stream, which can hold pa
   simulation of single vehicles, in trips.tests, which gives the reason for each tolerance.
   - None waits longer or stops further back than the page says. Their average wait is close to the
     page's, though less so in thin traffic.
-  - Over capacity, they're followed for 20 cycles. They pile up at the page's rate, and none stops
-    within a surge of a junction sooner than it says.
-    It can be early, by many cycles if the queue grows very slowly.
+  - Over capacity, they're followed for 20 cycles. They pile up at the page's rate, and meet the back
+    of the queue where its growth in length says, to within one turn's vehicles. None stops within a
+    surge of a junction sooner than the page says.
 - All that the page shows. Tests read back the figures, the tables, the diagram, the road and the
   chart. The flaggers' card is also read after changes, over capacity, for the longest cycle and as
   it's printed. Queues are rounded up, and the room that's left is rounded down.

@@ -98,8 +98,11 @@ view GrowingQueue(plan: Cycle, end: End, growth: Growth, units: Units) {
   <p class="note">
     if growth.vehicles_an_hour == 0 {
       "This end keeps up, but the other doesn’t."
+    } else if growth.length_an_hour is some(length) {
+      "It reaches {units.rounded_up(length)} further back every hour."
     } else {
-      "That’s {units.rounded_up(growth.length_an_hour)} more standing traffic every hour."
+      "It reaches over {units.rounded_down(plan.job.speed)} further back every hour, "
+      "which is faster than the traffic drives."
     }
     if growth.seconds_to_junction is some(seconds) {
       <strong class="bad">" A surge can block the junction in {roughly(seconds)}."</strong>

@@ -36,8 +36,8 @@ test "over capacity, the page gives the growth and no waiting time" {
   expect tab.texts(css("#queue-a dd")) == ["707 veh/h", "193 veh/h"]
   expect tab.texts(css("#queue-b dd")) == ["471 veh/h", "129 veh/h"]
   expect tab.texts(css(".ends .note")) == [
-    "That’s 5,790 ft more standing traffic every hour. A surge can block the junction in about 1 min.",
-    "That’s 3,870 ft more standing traffic every hour.",
+    "It reaches 12,503 ft further back every hour. A surge can block the junction in about 1 min.",
+    "It reaches 6,029 ft further back every hour.",
   ]
   expect not tab.has_text(css(".ends"), "wait")
 }
@@ -50,10 +50,19 @@ test "end B has its own growth and its own junction, in meters too" {
   tab.type("Junction behind B", "6000")
   tab.click("Meters")
 
-  // 3,870 ft is 1,179.6 m, and 5,790 ft is 1,764.8 m.
+  // 6,028.1 ft is 1,837.4 m, and 12,502.7 ft is 3,810.8 m.
   expect tab.texts(css(".ends .note")) == [
-    "That’s 1,180 m more standing traffic every hour.",
-    "That’s 1,765 m more standing traffic every hour. A surge can block the junction in about 11 min.",
+    "It reaches 1,838 m further back every hour.",
+    "It reaches 3,811 m further back every hour. A surge can block the junction in about 11 min.",
+  ]
+}
+
+test "a queue that outruns its traffic says so" {
+  tab = open_tab("/")
+  tab.type("Speed through it", "5")
+  tab.type("Traffic from B", "1000")
+  expect tab.texts(css("#queue-b .note")) == [
+    "It reaches over 26,400 ft further back every hour, which is faster than the traffic drives.",
   ]
 }
 

@@ -15,7 +15,7 @@ pub data Steady {
 
 // A queue at a closure that's over capacity. It has no waiting time, so none can be shown. The
 // quieter end may still keep up, and then its rates are zero.
-pub data Growth { vehicles_an_hour: Int, length_an_hour: Int, seconds_to_junction: Int? }
+pub data Growth { vehicles_an_hour: Int, length_an_hour: Int?, seconds_to_junction: Int? }
 
 pub type Outlook = steady(Steady) | overloaded(Growth)
 
@@ -24,7 +24,7 @@ pub fn outlook(cycle: Cycle, end: End) -> Outlook {
   claim (result is :overloaded(_)) == any at: End { cycle.job.volume(at) > capacity(cycle, at) }
   claim if result is :overloaded(found) {
     found.vehicles_an_hour == max(cycle.job.volume(end) - capacity(cycle, end), 0)
-      and found.length_an_hour == found.vehicles_an_hour * cycle.job.spacing()
+      and found.length_an_hour == length_an_hour(cycle, end)
       and found.seconds_to_junction == seconds_to_junction(cycle, end)
   }
 
@@ -160,12 +160,33 @@ fn average_wait(cycle: Cycle, end: End) -> Int {
 }
 
 fn growth(cycle: Cycle, end: End) -> Growth {
-  vehicles_an_hour = max(cycle.job.volume(end) - capacity(cycle, end), 0)
   Growth {
-    vehicles_an_hour,
-    length_an_hour: vehicles_an_hour * cycle.job.spacing(),
+    vehicles_an_hour: excess(cycle, end),
+    length_an_hour: length_an_hour(cycle, end),
     seconds_to_junction: seconds_to_junction(cycle, end),
   }
+}
+
+fn excess(cycle: Cycle, end: End) -> Int { max(cycle.job.volume(end) - capacity(cycle, end), 0) }
+
+// How far the back of the queue moves in an hour, on average, or none if that's further than the
+// traffic drives. Past there it soon has no limit, since traffic comes as densely as it queues.
+fn length_an_hour(cycle: Cycle, end: End) -> Int? {
+  // It lengthens just when it gains vehicles, and by no less than their space.
+  claim (result == 0) == (cycle.job.volume(end) <= capacity(cycle, end))
+  claim if result is some(length) { length >= excess(cycle, end) * cycle.job.spacing() }
+
+  job = cycle.job
+
+  // Each turn sends a stretch of moving traffic back through the queue, so the excess stands in
+  // just the share of it that's held. At the worst, everyone who comes has to stand.
+  spread = (excess(cycle, end) * job.spacing() * cycle.seconds).ceil_div(held_seconds(cycle, end))
+  added = min(spread, job.volume(end) * job.spacing())
+  if 2 * added > job.speed { return none }
+
+  // An hour's traffic joins in less than an hour, because the queue comes to meet it.
+  joining_ms = hour_ms - (added * hour_ms).ceil_div(job.speed)
+  (added * hour_ms).ceil_div(joining_ms)
 }
 
 // Whether more than `room` vehicles stop for the turn that comes after `turn_count` full ones. They

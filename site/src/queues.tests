@@ -36,11 +36,12 @@ test "over capacity, a queue grows by what its turns can't pass" {
 
   // In each 359 s, end A moves for 177 s and end B for 118 s, at 2.509 s a vehicle.
   expect (capacity(cycle, :a), capacity(cycle, :b)) == (707, 471)
-  expect outlook(cycle, :a) == :overloaded(Growth {
-    vehicles_an_hour: 193,
-    length_an_hour: 5790 * foot,
-    seconds_to_junction: none,
-  })
+  :overloaded(found) = outlook(cycle, :a) else panic("this is too much traffic")
+  expect found.vehicles_an_hour == 193 and found.seconds_to_junction is none
+
+  // They take up 5,790 ft, in the 182 / 359 of the queue that's standing, so it gains 11,421 ft.
+  // That's 311.5 s of driving, so it does that in 3,288.5 s.
+  expect found.length_an_hour.map(length => length / foot) == 12_502
 }
 
 test "a quiet end gets no waiting time while the other is over capacity" {

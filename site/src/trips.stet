@@ -15,7 +15,10 @@ pub data Trip { number: Int, due_ms: Int, entered_ms: Int, stops: List<Stop> }
 // The first vehicle to go in one turn.
 data Leader { number: Int, entered_ms: Int }
 
-pub fn travel_ms(job: Job, distance: Int) -> Int { distance * hour_ms / job.speed }
+// The whole hours are taken out first, so that a very long queue can't overflow.
+pub fn travel_ms(job: Job, distance: Int) -> Int {
+  distance / job.speed * hour_ms + distance % job.speed * hour_ms / job.speed
+}
 
 fn traveled(job: Job, time_ms: Int) -> Int { job.speed / 3600 * time_ms / 1000 }
 

@@ -1,4 +1,4 @@
-import ./job { Length, Percent, Speed, foot }
+import ./job { Length, Percent, Speed, foot, mile }
 import ./turns { Turns }
 
 fn Trip.wait_ms(self) -> Int { @entered_ms - @due_ms }
@@ -10,6 +10,8 @@ test "the first vehicles wait in line, and then go a headway apart" {
   expect second.stops == [Stop { behind_flagger: 30 * foot, from_ms: -71_676, until_ms: 4691 }]
   expect (first.entered_ms, second.entered_ms) == (3000, 5509)
 }
+
+expect travel_ms(Job {}, 2501 * mile) == 100 * hour_ms + 144_000
 
 test "trucks make up their share" (truck_percent: Percent) {
   job = Job { truck_percent }
@@ -113,7 +115,7 @@ test "over capacity, the back of the queue moves as far in an hour as the page s
   // That's some 12,600 ft an hour. It moves in fits and starts, so no one hour is quite the
   // average.
   expect reaches == [14_370 * foot, 26_940 * foot, 39_570 * foot]
-  expect growth.length_an_hour / (100 * foot) == 125
+  expect growth.length_an_hour is some(length) and length / (100 * foot) == 125
 }
 
 test "a vehicle stops in the junction when the page says" {
@@ -205,7 +207,7 @@ test "an end that keeps up is still warned if each of its queues reaches the jun
   expect_timely_warning(cycle, :b)
 }
 
-test "at any closure over capacity, the standing traffic lengthens as the page says" (
+test "at any closure over capacity, vehicles pile up as the page says" (
   job: Job,
   busy: End,
   other_turn: Turn,
@@ -219,8 +221,8 @@ test "at any closure over capacity, the standing traffic lengthens as the page s
   waiting = follow(cycle, end, until_ms).count(trip => trip.entered_ms > until_ms)
 
   // The rate is rounded up to a whole vehicle an hour. A count can be two short, or one over.
-  expect (waiting - 1) * job.spacing() * 3600 <= growth.length_an_hour * seconds
-  expect (growth.length_an_hour - job.spacing()) * seconds < (waiting + 2) * job.spacing() * 3600
+  expect (waiting - 1) * 3600 <= growth.vehicles_an_hour * seconds
+  expect (growth.vehicles_an_hour - 1) * seconds < (waiting + 2) * 3600
 }
 
 // How far from the flagger a driver meets the back of a queue that has lengthened at an even rate.
@@ -244,14 +246,20 @@ test "at any closure over capacity, drivers meet the queue where its growth says
   start_ms = first_held_ms(cycle, end)
 
   // The back of a queue runs ahead of its average by up to one turn's vehicles, and then drops
-  // back. Whole vehicles can put it out by two more, and the rate is rounded up to a whole one.
+  // back. Whole vehicles can leave it short by one that has started to go, and by one that has yet
+  // to come, with the gap that it would have. The rate is rounded up to a whole vehicle an hour.
   space = F64(job.spacing())
   swing = F64(moving_seconds(cycle, end) * 1000) / F64(job.headway_ms()) * space
+  held_share = 1.0 - F64(moving_seconds(cycle, end)) / F64(cycle.seconds)
+  shortfall = space + space / held_share
   least_share = 1.0 - 1.0 / F64(max(growth.vehicles_an_hour, 1))
   for trip in follow(cycle, end, start_ms + most_cycles * cycle.seconds * 1000) {
     stop = trip.stops.first() else continue
-    expected = meeting_place(job, growth.length_an_hour, trip.due_ms - start_ms)
-    expect F64(stop.behind_flagger) >= expected * least_share - 2.0 * space
-    expect F64(stop.behind_flagger) <= expected + swing + 2.0 * space
+    expected = meeting_place(job, growth.length_an_hour else job.speed, trip.due_ms - start_ms)
+    expect F64(stop.behind_flagger) >= expected * least_share - shortfall
+
+    // With no rate, the page only says that it's over the traffic's speed.
+    if growth.length_an_hour is none { continue }
+    expect F64(stop.behind_flagger) <= expected + swing + space
   }
 }
