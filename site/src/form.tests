@@ -1,4 +1,4 @@
-import test_tabs { css, open_tab }
+import test_tabs { css, open_tab, wait }
 
 with test_tabs
 
@@ -61,4 +61,23 @@ test "every field reaches its own part of the job" {
     "That’s 13 vehicles. Allow 588 ft for a surge, which is 312 ft short of the junction.",
     "That’s 12 vehicles. Allow 543 ft for a surge, which is 157 ft short of the junction.",
   ]
+}
+
+test "a figure with two decimals is printed, and comes back, as it was typed" {
+  tab = open_tab("/")
+  tab.type("Speed through it", "5.04")
+  wait(1s)
+  tab.reload()
+  expect tab.value("Speed through it") == "5.04"
+  tab.set_printing(true)
+  expect tab.texts(css("#entered dd"))[1] == "5.04 mph"
+}
+
+test "a field accepts the figure that the page has converted for it" {
+  tab = open_tab("/")
+  tab.click("Meters")
+  tab.type("Closure length", each("10", "10,000"))
+  tab.click("Feet")
+  tab.type("Closure length", tab.value("Closure length"))
+  expect not tab.is_disabled("Print")
 }
