@@ -53,3 +53,17 @@ test "a distance with decimals is read exactly" (typed: Hundredths, has_commas: 
   expect Field.length.entered(Job {}, :us, text) == Job { length: typed * 3048 }
   expect Field.length.entered(Job {}, :metric, text) == Job { length: typed * 10_000 }
 }
+
+// Two figures that can be typed are at least a hundredth apart, so one of those comes back exactly.
+test "what a field writes reads back, to within a hundredth" (
+  job: Job,
+  field: Field,
+  units: Units,
+) {
+  text = field.written(job, units)
+  reread = field.entered(job, units, text) else panic("{text} was refused")
+  match (field.amount(job), field.amount(reread)) {
+    (some(before), some(after)) => expect (after - before).abs() * 100 < field.unit(units)
+    else => expect reread == job
+  }
+}
