@@ -90,6 +90,8 @@ Those about waits and queues treat traffic as a steady stream, which can hold pa
 - That the plan is for what's typed. Each field reaches its own part of the job, and after every
   event of a page test, the job must have each typed figure that isn't refused (worksheet.stet). No
   plan shows while a field is unfinished or out of range, and switching units never changes the job.
+- That a field accepts whatever figure the page writes in it. That's exactly what was typed, or to
+  within a hundredth if it's from the other units.
 - Playback, links, printing, fitting a phone, and that generated jobs cause no panic.
 
 A link's figures are checked against their ranges at run time, as it's opened.

@@ -52,7 +52,7 @@ test "switching units converts the figures, and changes no answer" {
   tab.type("Closure length", "1000")
   times = tab.texts(css(".phases dd"))
   tab.click("Meters")
-  expect [tab.value("Closure length"), tab.value("Speed through it")] == ["304.8", "40.2"]
+  expect [tab.value("Closure length"), tab.value("Speed through it")] == ["304.8", "40.23"]
   expect tab.texts(css(".phases dd")) == times
 
   tab.click("Feet")

@@ -57,7 +57,7 @@ test "the axes are labeled in the chosen units" {
   expect tab.texts(css(".diagram .tick.below")).join(" ")
     == "800 ft 200 400 600 800 1,000 200 400 600"
   tab.click("Meters")
-  expect tab.texts(css(".diagram .tick.below")).join(" ") == "243.8 m 100 200 300 100"
+  expect tab.texts(css(".diagram .tick.below")).join(" ") == "243.84 m 100 200 300 100"
 }
 
 test "each label stands at its own distance or time" {

@@ -3,7 +3,7 @@ import ./job {
   End, Gap, Job, Length, LongestTurn, Margin, Percent, ShortestTurn, Speed, StartUp, Volume,
   kilometer, meter,
 }
-import ./units { Units, in_tenths }
+import ./units { Units, nearest_figures }
 
 pub type Kind = distance | speed | volume | percent | seconds | tenths
 
@@ -96,8 +96,14 @@ pub fn Field.amount(self, job: Job) -> Int? {
   }
 }
 
+// A figure from the other units is rounded, but never out of its field's range.
 pub fn Field.written(self, job: Job, units: Units) -> Text {
-  in_tenths(@amount(job) else return "", @unit(units))
+  figures = nearest_figures(@amount(job) else return "", @unit(units))
+  figures.first_where(text => @accepts(units, text)) else panic("a range is wider than a hundredth")
+}
+
+pub fn Field.accepts(self, units: Units, text: Str) -> Bool {
+  @entered(Job {}, units, text) is not none
 }
 
 // The least and the most that a field can take, as a job holds them.

@@ -9,9 +9,9 @@ pub table Units | label: Str | length: Int | length_name: Str | speed: Int | spe
 
 pub Units is Json
 
-// A distance that was entered, which may have a tenth.
+// A distance that was entered, which may have decimals.
 pub fn Units.exactly(self, distance: Int) -> Text {
-  "{in_tenths(distance, @length)} {@length_name}"
+  "{nearest_figures(distance, @length)[0]} {@length_name}"
 }
 
 // A queue is never shown shorter than it is.
@@ -24,11 +24,18 @@ pub fn Units.rounded_down(self, distance: Int) -> Text {
   "{(distance / @length).with_commas()} {@length_name}"
 }
 
-// An amount to the nearest tenth of a unit, as in "1,250" or "243.8".
-pub fn in_tenths(amount: Int, unit: Int) -> Text {
-  tenths = (amount * 10 + unit / 2) / unit
-  whole = (tenths / 10).with_commas()
-  if tenths % 10 == 0 { whole } else { "{whole}.{tenths % 10}" }
+// The two nearest ways to write an amount in hundredths of a unit, with the nearer first.
+pub fn nearest_figures(amount: Int, unit: Int) -> List<Text> {
+  below = amount * 100 / unit
+  figures: List<Text> = [figure(below), figure(below + 1)]
+  if 2 * (amount * 100 % unit) < unit { figures } else { figures.reversed() }
+}
+
+// As in "1,250", "304.8" or "243.84".
+fn figure(hundredths: Int) -> Text {
+  (whole, decimals) = ((hundredths / 100).with_commas(), hundredths % 100)
+  if decimals == 0 { return whole }
+  if decimals % 10 == 0 { "{whole}.{decimals / 10}" } else { "{whole}.{decimals.zero_pad(2)}" }
 }
 
 // The time that someone reads from minutes, a colon and two digits of seconds, or else -1.
@@ -53,8 +60,8 @@ pub fn duration(seconds: Int) -> Text {
   if rest == 0 { "{minutes} min" } else { "{minutes} min {rest} s" }
 }
 
-expect Units.metric.exactly(800 * foot) == "243.8 m"
-expect Units.us.exactly(500 * meter) == "1,640.4 ft"
+expect Units.metric.exactly(800 * foot) == "243.84 m"
+expect Units.us.exactly(500 * meter) == "1,640.42 ft"
 expect Units.metric.rounded_up(480 * foot) == "147 m"
 expect Units.metric.rounded_down(800 * foot) == "243 m"
 expect [stopwatch(5), stopwatch(129)] == ["0:05", "2:09"]

@@ -25,7 +25,7 @@ pub live plan = Cycle(@current)
 pub live longest = limit.longest_whole_closure(@current, @shown_units)
 
 pub live mistakes = Field.all.filter(
-  field => @typed.get(field) is some(text) and field.entered(@current, @shown_units, text) is none
+  field => @typed.get(field) is some(text) and not field.accepts(@shown_units, text)
 )
 
 pub live has_mistakes = not @mistakes.is_empty()
