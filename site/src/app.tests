@@ -71,6 +71,14 @@ test "switching units doesn't swap a refused figure for an earlier one" {
   expect tab.texts(css(".phases dd"))[1] == "25 s"
 }
 
+test "a refused figure doesn't become another by switching units and back" {
+  tab = open_tab("/")
+  tab.type("Speed through it", "110")
+  tab.click("Meters")
+  tab.click("Feet")
+  expect tab.value("Speed through it") == "110" and tab.is_disabled("Print")
+}
+
 test "a job can be entered in meters" {
   tab = open_tab("/")
   tab.click("Meters")
