@@ -52,6 +52,8 @@ pub fn set_length(length: Length) {
 // The job itself doesn't change, so switching back and forth never alters an answer. A figure that
 // was refused can't be converted, so it's tried again in the new units.
 pub fn show_in(chosen: Units) {
+  claim @current == old @current
+
   if chosen == @shown_units { return }
   refused = @mistakes.map(field => (field, text_of(field)))
   @shown_units = chosen
