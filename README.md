@@ -69,6 +69,8 @@ These hold within that model, for every job that can be entered. The files are i
   figure. It accepts every plain number in its range that needs no rounding, with up to two decimals
   and with commas at every thousand or none. It refuses all else, but for a blank junction, which
   means none. (entries.stet)
+- Switching units never changes the job. That a refused figure is still refused once it's converted
+  is checked on every call. (worksheet.stet, entries.stet)
 - No vehicle that's followed for the drawings is let in on STOP. (trips.stet)
 - A job's text in a link reads back as the same job. (link.stet)
 
@@ -89,7 +91,7 @@ Those about waits and queues treat traffic as a steady stream, which can hold pa
   it's printed. Queues are rounded up, and the room that's left is rounded down.
 - That the plan is for what's typed. Each field reaches its own part of the job, and after every
   event of a page test, the job must have each typed figure that isn't refused (worksheet.stet). No
-  plan shows while a field is unfinished or out of range, and switching units never changes the job.
+  plan shows while a field is unfinished or out of range.
 - That a field accepts whatever figure the page writes in it. That's exactly what was typed, or to
   within a hundredth if it's from the other units.
 - Playback, links, printing, fitting a phone, and that generated jobs cause no panic.

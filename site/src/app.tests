@@ -64,10 +64,12 @@ test "switching units doesn't swap a refused figure for an earlier one" {
   tab.type("Closure length", "99999")
   tab.type("Speed through it", "80")
   tab.click("Meters")
-  expect tab.value("Closure length") == "99999" and tab.is_visible("Enter 10 to 10,000 m.")
+  expect tab.value("Closure length") == "30,479.7" and tab.is_visible("Enter 10 to 10,000 m.")
+  expect tab.value("Speed through it") == "128.75" and tab.is_visible("Enter 5 to 120 km/h.")
 
   // 80 is too fast in mph, but not in km/h, where 422.86 m takes 20 s.
   tab.type("Closure length", "400")
+  tab.type("Speed through it", "80")
   expect tab.texts(css(".phases dd"))[1] == "25 s"
 }
 

@@ -102,6 +102,17 @@ pub fn Field.written(self, job: Job, units: Units) -> Text {
   figures.first_where(text => @accepts(units, text)) else panic("a range is wider than a hundredth")
 }
 
+// A refused figure in other units. It's never rounded into range, where it would pass for the
+// job's.
+pub fn Field.convert_refused(self, text: Str, from: Units, to: Units) -> Text {
+  require not @accepts(from, text)
+  claim not @accepts(to, result)
+
+  if @unit(from) == @unit(to) { return text }
+  figures = nearest_figures(read_amount(text, @unit(from)) else return text, @unit(to))
+  figures.first_where(figure => not @accepts(to, figure)) else panic("one is further out of range")
+}
+
 pub fn Field.accepts(self, units: Units, text: Str) -> Bool {
   @entered(Job {}, units, text) is not none
 }

@@ -67,3 +67,22 @@ test "what a field writes reads back, to within a hundredth" (
     else => expect reread == job
   }
 }
+
+test Field.convert_refused {
+  :speed, "80", :us, :metric        => "128.75"
+  :length, "32.8", :us, :metric     => "9.99"
+  :length, "32,808.4", :us, :metric => "10,000.01"
+  :junction_a, "far", :metric, :us  => "far"
+  :volume_a, "4000", :metric, :us   => "4000"
+}
+
+test "any refused number can be converted" (
+  field: Field,
+  hundredths: Size,
+  from: Units,
+  to: Units,
+) {
+  text = "{hundredths / 100}.{(hundredths % 100).zero_pad(2)}"
+  if field.accepts(from, text) { return }
+  expect not field.accepts(to, field.convert_refused(text, from, to))
+}

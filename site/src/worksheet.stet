@@ -49,14 +49,13 @@ pub fn set_length(length: Length) {
   _ = @typed.swap_remove(:length)
 }
 
-// The job itself doesn't change, so switching back and forth never alters an answer. A figure that
-// was refused can't be converted, so it's tried again in the new units.
+// The job itself doesn't change, so switching back and forth never alters an answer.
 pub fn show_in(chosen: Units) {
   claim @current == old @current
 
   if chosen == @shown_units { return }
-  refused = @mistakes.map(field => (field, text_of(field)))
+  @typed = Map.of(@mistakes, field => {
+    (field, field.convert_refused(text_of(field), @shown_units, chosen))
+  })
   @shown_units = chosen
-  @typed.clear()
-  for (field, text) in refused { enter(field, text) }
 }
