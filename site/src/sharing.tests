@@ -45,3 +45,17 @@ test "going back from a jump down the page loses no figures" {
   tab.reload()
   expect tab.value("Closure length") == "1,318"
 }
+
+test "a reload gives no plan for the first digits of a refused figure" {
+  tab = open_tab("/")
+  for text in ["4", "40", "400", "4000"] { tab.type("Traffic from A", text) }
+  wait(1s)
+  tab.reload()
+  expect not tab.is_visible("This closure keeps up.")
+  expect tab.is_visible("Check “Traffic from A” to see the plan.")
+
+  tab.type("Traffic from A", "400")
+  wait(1s)
+  tab.reload()
+  expect tab.is_visible("This closure keeps up.")
+}
