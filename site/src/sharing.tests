@@ -1,4 +1,6 @@
-import test_tabs { css, open_tab, wait }
+import test_tabs { BrowserTab, css, open_tab, wait }
+import ./entries { Field }
+import ./units { Units }
 
 with test_tabs
 
@@ -58,4 +60,42 @@ test "a reload gives no plan for the first digits of a refused figure" {
   wait(1s)
   tab.reload()
   expect tab.is_visible("This closure keeps up.")
+}
+
+table Typing | text: Str {
+  blank      | ""
+  small      | "8"
+  middling   | "60"
+  fraction   | "47.25"
+  large      | "20,000"
+  word       | "far"
+}
+
+type Edit = enter(Field, Typing) | show_in(Units)
+type Edits = List<Edit> where it.size <= 5
+
+// Each field's figure, or none if it's refused.
+fn figures(tab: BrowserTab) -> List<Text?> {
+  Field.all.map(field => {
+    if tab.attribute(field.label, "aria-invalid") == "true" { none } else { tab.value(field.label) }
+  })
+}
+
+test "after any edits, a reload accepts and refuses just what the page did" (edits: Edits) {
+  set_time_limit(120s)
+  tab = open_tab("/")
+  tab.click("Pause")
+  tab.click("Assumptions")
+  for change in edits {
+    match change {
+      :enter(field, typing) => tab.type(field.label, typing.text)
+      :show_in(units) => tab.click(units.label)
+    }
+  }
+
+  before = (figures(tab), tab.is_disabled("Print"))
+  wait(1s)
+  tab.reload()
+  tab.click("Assumptions")
+  expect (figures(tab), tab.is_disabled("Print")) == before
 }
