@@ -91,7 +91,8 @@ Those about waits and queues treat traffic as a steady stream, which can hold pa
   it's printed. Queues are rounded up, and the room that's left is rounded down.
 - That the plan is for what's typed. Each field reaches its own part of the job, and after every
   event of a page test, the job must have each typed figure that isn't refused (worksheet.stet). No
-  plan shows while a field is unfinished or out of range.
+  plan shows while a field is unfinished or out of range, even after a reload, which leaves "?" in
+  that field.
 - That a field accepts whatever figure the page writes in it. That's exactly what was typed, or to
   within a hundredth if it's from the other units.
 - Playback, links, printing, fitting a phone, and that generated jobs cause no panic.

@@ -11,7 +11,15 @@ const settling_time = 300ms
 
 fn update_address() {
   wanted = Link { job: worksheet.current, units: worksheet.shown_units }
-  if worksheet.linked() != wanted { router.replace("?job={wanted.text()}") }
+  if worksheet.linked() == wanted and worksheet.linked_mistakes() == worksheet.mistakes { return }
+
+  // The job has some earlier figure for a field that's refused, which mustn't come back as a plan.
+  if worksheet.has_mistakes {
+    names = worksheet.mistakes.map(field => field.name).join(",")
+    router.replace("?check={names}&job={wanted.text()}")
+  } else {
+    router.replace("?job={wanted.text()}")
+  }
 }
 
 pub view CopyLink() {
@@ -23,7 +31,7 @@ pub view CopyLink() {
 
   // Back can return to an address that was written before the latest changes.
   task follow_job {
-    restart on worksheet.current, worksheet.shown_units, router.url
+    restart on worksheet.current, worksheet.shown_units, worksheet.mistakes, router.url
 
     await sleep(settling_time)
     update_address()

@@ -13,8 +13,9 @@ const example = Link { job: Job { junction_a: 1000 * foot }, units: :us }
 pub var current = linked().job
 pub var shown_units = linked().units
 
-// A field that has been typed in keeps its text, even if that's half finished.
-var typed = Map<Field, Text>()
+// A field that has been typed in keeps its text, even if that's half finished. The address only
+// says which fields were refused, since their text could be of any length.
+var typed: Map<Field, Text> = Map.of(linked_mistakes(), field => (field, "?"))
 
 // The job has every figure that stands typed in a field, unless that figure is refused.
 tested claim every field, text in @typed {
@@ -33,6 +34,11 @@ pub live has_mistakes = not @mistakes.is_empty()
 // What the page's address stands for.
 pub fn linked() -> Link {
   Link.read(router.query("job") else return example) else example
+}
+
+pub fn linked_mistakes() -> List<Field> {
+  names = router.query("check") else return []
+  Field.all.filter(field => names.split(',').list().has(field.name))
 }
 
 pub fn text_of(field: Field) -> Text {
