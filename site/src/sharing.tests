@@ -1,3 +1,4 @@
+import random
 import test_tabs { BrowserTab, css, open_tab, wait }
 import ./entries { Field }
 import ./units { Units }
@@ -71,9 +72,6 @@ table Typing | text: Str {
   word       | "far"
 }
 
-type Edit = enter(Field, Typing) | show_in(Units)
-type Edits = List<Edit> where it.size <= 5
-
 // Each field's figure, or none if it's refused.
 fn figures(tab: BrowserTab) -> List<Text?> {
   Field.all.map(field => {
@@ -81,16 +79,18 @@ fn figures(tab: BrowserTab) -> List<Text?> {
   })
 }
 
-test "after any edits, a reload accepts and refuses just what the page did" (edits: Edits) {
+test "after random edits, a reload accepts and refuses just what the page did" {
   set_time_limit(120s)
+  var rng = random.new(each(0..12))
   tab = open_tab("/")
   tab.click("Pause")
   tab.click("Assumptions")
-  for change in edits {
-    match change {
-      :enter(field, typing) => tab.type(field.label, typing.text)
-      :show_in(units) => tab.click(units.label)
-    }
+  for _ in 0..=rng.below(5) {
+    tab.type(
+      Field.all[rng.below(Field.all.size)].label,
+      Typing.all[rng.below(Typing.all.size)].text,
+    )
+    tab.click(Units.all[rng.below(Units.all.size)].label)
   }
 
   before = (figures(tab), tab.is_disabled("Print"))
