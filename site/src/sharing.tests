@@ -38,6 +38,14 @@ test "a link that's cut short, or out of range, says so" {
   expect tab.value("Speed through it") == "25"
 }
 
+test "a link with a letter missing says so, and doesn't fill in a figure of its own" {
+  tab = open_tab("/")
+  tab.type("Closure length", "3000")
+  wait(1s)
+  other = open_tab(tab.address().replace("length", "lenth"), browser: "phone")
+  expect other.is_visible("That link is damaged, so this is the example job.")
+}
+
 test "going back from a jump down the page loses no figures" {
   tab = open_tab("/")
   tab.click("Longest closure: 1,318 ft")
