@@ -13,4 +13,9 @@ pub fn Link.text(self) -> Text {
   json.encode(self)
 }
 
-pub fn Link.read(text: Str) -> Link? { json.try_decode<Link>(text) }
+pub fn Link.read(text: Str) -> Link? {
+  // The text spells out the whole job, so no figure is made up or dropped.
+  claim if result is some(found) { json.encode(found) == text }
+
+  json.try_decode<Link>(text)
+}
