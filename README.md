@@ -97,7 +97,8 @@ Those about waits and queues treat traffic as a steady stream, which can hold pa
   within a hundredth if it's from the other units.
 - Playback, links, printing, fitting a phone, and that generated jobs cause no panic.
 
-A link's figures are checked against their ranges at run time, as it's opened.
+Each link is checked as it's opened. Its figures have to be in range, and its text has to be just
+what the page would write for them. A changed digit can still pass, as another job.
 
 ## Stet's parts
 

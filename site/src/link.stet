@@ -17,5 +17,6 @@ pub fn Link.read(text: Str) -> Link? {
   // The text spells out the whole job, so no figure is made up or dropped.
   claim if result is some(found) { json.encode(found) == text }
 
-  json.try_decode<Link>(text)
+  decoded = try json.try_decode<Link>(text)
+  if json.encode(decoded) == text { decoded } else { none }
 }
