@@ -47,7 +47,8 @@ These hold within that model, for every job that can be entered. The files are i
   to get a truck out, plus the margin. (card.stet, units.stet)
 - **The turns are the shortest that keep up.** If any allowed turns would pass a whole cycle's
   traffic, the chosen ones do, and neither is longer. Each vehicle takes the average following gap,
-  plus the time to cover its space. (turns.stet, cycle.stet, job.stet)
+  plus the time to cover its space. If no turns would, the busier end gets the longest, and the other
+  its share. (turns.stet, cycle.stet, job.stet)
 - **A queue has room for all who stop,** including those who join while its front moves off, rounded
   up to a whole vehicle. Its length in a surge adds just the surge allowance. (queues.stet)
 - **The waits follow their formulas.** The longest runs from STOP until the first driver moves off.
@@ -71,7 +72,8 @@ These hold within that model, for every job that can be entered. The files are i
   means none. (entries.stet)
 - Switching units never changes the job. That a refused figure is still refused once it's converted
   is checked on every call. (worksheet.stet, entries.stet)
-- No vehicle that's followed for the drawings is let in on STOP. (trips.stet)
+- No vehicle that's followed for the drawings is let in on STOP, and when all are asked for, as many
+  are followed as arrive. (trips.stet)
 - A job's text in a link reads back as the same job. (link.stet)
 
 The proofs stop at the values that the views are given, and at the text that a field hands over.

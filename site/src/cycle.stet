@@ -25,6 +25,8 @@ pub fn Cycle.new(job: Job) -> Cycle {
     }
   }
 
+  claim result.keeps_up() or result.turns == turns.stretched(job)
+
   chosen = turns.shortest(job) else turns.stretched(job)
   Cycle { job, turns: chosen, seconds: chosen.a + chosen.b + 2 * job.clearance() }
 }

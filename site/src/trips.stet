@@ -45,6 +45,10 @@ pub fn follow(cycle: Cycle, end: End, until_ms: Int, stride: Int = 1) -> List<Tr
   // Nobody passes a flagger who's showing STOP.
   claim every trip in result { cycle.span_at(trip.entered_ms).phase == :flowing(end) }
 
+  // With a stride of one, nobody is left out.
+  spec arrivals = (until_ms - first_held_ms(cycle, end)) * cycle.job.volume(end) / hour_ms
+  claim if stride == 1 { result.size == max(arrivals, 0) }
+
   (volume, headway_ms) = (cycle.job.volume(end), cycle.job.headway_ms())
   start_ms = first_held_ms(cycle, end)
   var trips = List<Trip>(), leaders = List<Leader>(), next_free_ms = 0

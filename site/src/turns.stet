@@ -67,8 +67,18 @@ pub fn shortest(job: Job) -> Turns? {
 // gets a share in proportion to its traffic.
 pub fn stretched(job: Job) -> Turns {
   claim result.are_allowed(job)
+  claim every end: End { is_fair_share(job, end, result.at(end)) }
 
   Turns { a: share(job, :a), b: share(job, :b) }
+}
+
+// Whether a turn gives each of an end's vehicles as much time as the busier end's get, and isn't a
+// second longer than that needs.
+spec fn is_fair_share(job: Job, end: End, turn: Int) -> Bool {
+  (own, opposing) = (job.volume(end), job.volume(end.other()))
+  if own >= opposing { return turn == job.longest_turn }
+  spare = (turn - job.start_up) * opposing - (job.longest_turn - job.start_up) * own
+  spare >= 0 and (spare < opposing or turn == job.shortest_turn)
 }
 
 fn share(job: Job, end: End) -> Int {

@@ -63,5 +63,6 @@ pub fn show_in(chosen: Units) {
   @typed = Map.of(@mistakes, field => {
     (field, field.convert_refused(text_of(field), @shown_units, chosen))
   })
+
   @shown_units = chosen
 }
