@@ -276,7 +276,6 @@ pub proof fn overload_hides_no_blocked_junction(cycle: Cycle, end: End, count: S
     spare_ms = hour_ms - load_ms(job, end)
     if spare_ms >= 0 { mul_monotonic(fitting, count, spare_ms) }
     prove not has_caught_up(cycle, end, fitting)
-    prove overflows(cycle, end, fitting, 0)
     prove turns_until_overflow(cycle, end, fitting) == 0
   }
 }
@@ -292,6 +291,8 @@ fn passing_time(job: Job, end: End, number: Int, distance: Int) -> Int {
   // Each is rounded down by less than a second, so their difference is out by less than one.
   spec an_hour = job.speed * job.volume(end)
   prove due * an_hour <= number * 3600 * job.speed < (due + 1) * an_hour
+
+  // The same goes for the time to drive from there.
   prove early * an_hour <= distance * 3600 * job.volume(end) < (early + 1) * an_hour
   max(due - early, 0)
 }
