@@ -17,12 +17,26 @@ address, so a plan can be bookmarked or sent, and it prints with a card for the 
 
 ## Open questions
 
-The brief leaves these open, so they were decided here.
+The brief leaves these open, so they were decided here. The first two can make a closure look safer
+than it is, so they need the owner's answer before a release.
 
+- **Should the turns have time to spare?** They have none. The example's card passes 422 and 300
+  veh/h, for traffic of 420 and 300, so any more builds a queue. The surge allowance adds room, but
+  no time, and "If the traffic is different" works out new turns for each row. The alternative is to
+  time the turns for heavier traffic, which lengthens the waits and shortens the longest closure.
+- **Should a short queue have room for a whole truck?** Each vehicle gets the average space. So with
+  20 veh/h from B and 10% trucks, a junction 50 ft behind B is called clear, though one truck takes
+  75 ft. The alternative is to count one vehicle of each queue as a truck.
 - **What is capacity?** Longer turns pass more traffic, so there has to be a longest turn. Demand
   exceeds capacity when no turns of 10 to 180 s keep up with both ends. The busier end then gets
   180 s, and the other a share in proportion to its traffic.
-- **What if only one end is over capacity?** Neither end is given a waiting time.
+- **What if only one end is over capacity?** Neither end is given a waiting time or a queue length.
+  The end that keeps up could be given its length.
+- **What if a queue barely grows?** Its rate is rounded up to 1 veh/h, but its time to a junction
+  goes by the exact rate, and can come to thousands of hours. That could stop at "over a day". It can
+  also be many cycles early, as with 120 minutes where single vehicles take over 150.
+- **How should the card write an hour?** It goes on counting minutes, as in 137:17, where many
+  stopwatches show 2:17:17. Only a long closure at a crawl has such a cycle.
 - **When is a junction clear?** When a queue 50% longer than usual would end at it, or short of it.
   That goes for a closure that's over capacity too.
 - **What if the longest closure is between 10 m and 33 ft?** No whole number of feet that can be
@@ -50,7 +64,8 @@ These hold within that model, for every job that can be entered. The files are i
   plus the time to cover its space. If no turns would, the busier end gets the longest, and the other
   its share. (turns.stet, cycle.stet, job.stet)
 - **A queue has room for all who stop,** including those who join while its front moves off, rounded
-  up to a whole vehicle. Its length in a surge adds just the surge allowance. (queues.stet)
+  up to a whole vehicle, at the average space each. Its length in a surge adds just the surge
+  allowance. (queues.stet)
 - **The waits follow their formulas.** The longest runs from STOP until the first driver moves off.
   The average is Webster's uniform delay to the nearest second, and is at most half the longest,
   rounded up. (queues.stet)
