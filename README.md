@@ -17,33 +17,38 @@ address, so a plan can be bookmarked or sent, and it prints with a card for the 
 
 ## Open questions
 
-The brief leaves these open, so they were decided here. The first two can make a closure look safer
-than it is, so they need the owner's answer before a release.
+- **Should a short queue have room for a whole truck?** The owner says that it should. Each vehicle
+  still gets the average space, so with 20 veh/h from B and 10% trucks, a junction 50 ft behind B is
+  called clear, though one truck takes 75 ft.
 
-- **Should the turns have time to spare?** They have none. The example's card passes 422 and 300
-  veh/h, for traffic of 420 and 300, so any more builds a queue. The surge allowance adds room, but
-  no time, and "If the traffic is different" works out new turns for each row. The alternative is to
-  time the turns for heavier traffic, which lengthens the waits and shortens the longest closure.
-- **Should a short queue have room for a whole truck?** Each vehicle gets the average space. So with
-  20 veh/h from B and 10% trucks, a junction 50 ft behind B is called clear, though one truck takes
-  75 ft. The alternative is to count one vehicle of each queue as a truck.
-- **What is capacity?** Longer turns pass more traffic, so there has to be a longest turn. Demand
-  exceeds capacity when no turns of 10 to 180 s keep up with both ends. The busier end then gets
-  180 s, and the other a share in proportion to its traffic.
-- **What if only one end is over capacity?** Neither end is given a waiting time or a queue length.
-  The end that keeps up could be given its length.
-- **What if a queue barely grows?** Its rate is rounded up to 1 veh/h, but its time to a junction
-  goes by the exact rate, and can come to thousands of hours. That could stop at "over a day". It can
-  also be many cycles early, as with 120 minutes where single vehicles take over 150.
-- **How should the card write an hour?** It goes on counting minutes, as in 137:17, where many
-  stopwatches show 2:17:17. Only a long closure at a crawl has such a cycle.
-- **When is a junction clear?** When a queue 50% longer than usual would end at it, or short of it.
-  That goes for a closure that's over capacity too.
-- **What if the longest closure is between 10 m and 33 ft?** No whole number of feet that can be
-  entered works, so in feet the answer is "None".
-- **Are the assumed figures right for your road?** They're plausible round numbers, and haven't been
-  checked against field counts or any agency's manual. A car takes up 25 ft and a truck 75 ft. The
-  rest, including those above, can be changed under Assumptions.
+## Rules
+
+The brief leaves these open, and the owner has settled them. This must always hold:
+
+- Flaggers who follow the card never have opposing vehicles in the lane together, even after a turn
+  is held.
+
+The rest say what the page does.
+
+- **The turns have no time to spare,** so the card says what to do about a queue that's left. Within
+  capacity, the flagger tells the other, and holds SLOW until it has gone, but never past the longest
+  turn. Every later time moves back by as much, and both ends show STOP for the lane's whole time to
+  empty, counted from when the paddle really turns. The waits and queues count on this. Over
+  capacity, each turn ends on time, even with vehicles waiting.
+- **Demand exceeds capacity** when no turns of 10 to 180 s keep up with both ends. The busier end
+  then gets 180 s, and the other a share in proportion to its traffic.
+- **If either end is over capacity,** neither is given a waiting time or a queue length.
+- **A junction is clear** when a queue 50% longer than usual would end at it, or short of it. That
+  goes for a closure that's over capacity too.
+- **A queue that barely grows** has its rate rounded up to 1 veh/h, but its time to a junction goes
+  by the exact rate. From 24 hours on, that's given as "after a day or more". It can be many cycles
+  early, as with 120 minutes where single vehicles take over 150.
+- **The card goes on counting minutes past the hour,** as in 137:17.
+- **A longest closure between 10 m and 33 ft is "None" in feet,** since no whole number of feet that
+  can be entered works.
+- **The assumed figures haven't been checked in the field,** or against any agency's manual. They're
+  plausible round numbers. A car takes up 25 ft and a truck 75 ft. The rest, including the turns'
+  limits and the surge allowance, can be changed under Assumptions.
 
 The model takes traffic to arrive evenly, and every vehicle to keep the entered speed. A slower
 vehicle is outside it, so the page tells flaggers never to release traffic by the clock alone.
