@@ -28,6 +28,35 @@ test "each junction that can be blocked is named" {
   expect tab.is_visible("The queue can block the junction behind A and behind B.")
 }
 
+test "a junction that one truck would block isn't called clear" {
+  tab = open_tab("/")
+  tab.type("Traffic from B", "20")
+  tab.type("Junction behind B", "50")
+  expect tab.is_visible("The queue can block the junction behind B.")
+  expect tab.texts(css("#queue-b dd"))[2] == "75 ft"
+  expect tab.texts(css("#queue-b .note"))
+    == ["That’s 1 vehicle. Allow 113 ft for a surge, which is 63 ft past the junction."]
+  expect tab.texts(css(".verdict a")) == ["Longest closure: None"]
+
+  tab.type("Junction behind B", "112")
+  expect tab.is_visible("The queue can block the junction behind B.")
+  tab.type("Junction behind B", "113")
+  expect tab.is_visible("This closure keeps up.")
+  expect tab.texts(css(".verdict a")) == ["Longest closure: 1,721 ft"]
+}
+
+test "over capacity, the first truck can block a quiet end's junction" {
+  tab = open_tab("/")
+  tab.type("Traffic from A", "1400")
+  tab.type("Traffic from B", "20")
+  tab.type("Junction behind B", "50")
+  expect tab.is_visible("Demand exceeds capacity.")
+  expect tab.texts(css("#queue-a dd"))[1] == "376 veh/h"
+  expect tab.texts(css("#queue-b .note")) == [
+    "This end keeps up, but the other doesn’t. A surge can block the junction in under a minute.",
+  ]
+}
+
 test "over capacity, the page gives the growth and no waiting time" {
   tab = open_tab("/")
   tab.type("Traffic from A", "900")
