@@ -1,6 +1,6 @@
 // Works backward, from the traffic and the junctions to the longest closure that they allow.
 import ./cycle { Cycle }
-import ./job { End, Job, Length, max_length, min_length }
+import ./job { End, Job, Length, max_length, min_length, truck_space }
 import ./queues
 import ./turns
 import ./units { Units }
@@ -21,6 +21,17 @@ pub fn Limit.allows(self, length: Length) -> Bool {
 pub fn blocks_junction(cycle: Cycle, end: End) -> Bool {
   require cycle.keeps_up()
   claim result == not has_room(cycle, end)
+
+  // A junction is clear just when all who stop fit, with a truck among them, and a surge on top.
+  claim if cycle.job.junction(end) is some(distance) {
+    result == not queues.fit_in_surge(cycle.job, queues.stopped_vehicles(cycle, end), distance)
+  }
+
+  // However thin the traffic is, a junction that one truck would block is never called clear.
+  spec has_trucks = cycle.job.truck_percent > 0 and cycle.job.volume(end) > 0
+  claim if has_trucks and cycle.job.junction(end) is some(distance) and distance < truck_space {
+    result
+  }
 
   cycle.job.junction(end) is some(distance) and queues.surge_reach(cycle, end) > distance
 }

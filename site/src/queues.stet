@@ -1,6 +1,6 @@
 // What a cycle means for the drivers at each end. Traffic is taken to arrive at an even rate.
 import ./cycle { Cycle }
-import ./job { End, Job, Length, car_space, hour_ms, max_length }
+import ./job { End, Job, Length, car_space, hour_ms, max_length, truck_space }
 import ./turns { load_ms }
 
 // A queue that empties at every turn. Waits are in seconds, and `reach` is how far behind the
@@ -82,6 +82,13 @@ pub fn stopped_vehicles(cycle: Cycle, end: End) -> Int {
   spare_ms = hour_ms - load_ms(cycle.job, end)
   prove spare_ms > 0 and held_seconds(cycle, end) * hour_ms <= cycle.seconds * spare_ms
   arrivals.ceil_div(spare_ms)
+}
+
+// Whether `count` vehicles can stand within `distance`, with the surge allowance on top. If there
+// are any trucks, one of the vehicles has to be able to be one.
+pub spec fn fit_in_surge(job: Job, count: Int, distance: Int) -> Bool {
+  truck_extra = if job.truck_percent > 0 and count > 0 { truck_space - job.spacing() } else { 0 }
+  (count * job.spacing() + truck_extra) * (100 + job.surge_percent) <= distance * 100
 }
 
 // How far back the queue reaches, with the allowance for surges.
@@ -262,8 +269,7 @@ pub proof fn overload_hides_no_blocked_junction(cycle: Cycle, end: End, count: S
   spec job = cycle.job
 
   require not has_caught_up(cycle, end, count)
-  require job.junction(end) is some(distance)
-    and (count + 1) * job.spacing() * (100 + job.surge_percent) > distance * 100
+  require job.junction(end) is some(distance) and not fit_in_surge(job, count + 1, distance)
 
   claim seconds_to_junction(cycle, end) is some(seconds)
     and seconds * job.volume(end) <= count * 3600

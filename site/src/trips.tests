@@ -1,7 +1,19 @@
-import ./job { Length, Percent, Speed, foot, mile }
+import ./job { Length, Percent, Speed, foot, mile, truck_space }
 import ./turns { Turns }
 
 fn Trip.wait_ms(self) -> Int { @entered_ms - @due_ms }
+
+// The vehicles that are followed all have the average space. If there are trucks, the first of each
+// queue is taken to be one, so those behind it stand this much further back, and stop sooner.
+fn truck_extra(job: Job) -> Int {
+  if job.truck_percent > 0 { truck_space - job.spacing() } else { 0 }
+}
+
+fn Stop.tail(self, job: Job) -> Int { @behind_flagger + job.spacing() + truck_extra(job) }
+
+fn Stop.earliest_ms(self, job: Job) -> Int {
+  if @behind_flagger == 0 { @from_ms } else { @from_ms - travel_ms(job, truck_extra(job)) }
+}
 
 test "the first vehicles wait in line, and then go a headway apart" {
   // End A is first held at -88 s, and a vehicle is due every 8.571 s.
@@ -25,7 +37,7 @@ test "no vehicle waits longer, or stops further back, than the page says" (job: 
   for trip in follow(cycle, end, 6 * cycle.seconds * 1000) {
     expect 0 <= trip.wait_ms() <= queue.longest_wait * 1000
     expect trip.stops.size <= 1
-    expect trip.stops.all(stop => stop.behind_flagger + job.spacing() <= queue.reach)
+    expect trip.stops.all(stop => stop.tail(job) <= queue.reach)
   }
 }
 
@@ -92,7 +104,7 @@ test "the waits and queue agree with the vehicles' own, at any closure that keep
   stops = trips.flat_map(trip => trip.stops)
   must_stop = (queue.vehicles - 1) * (longest_ms - headway_ms) / longest_ms - 1
   expect cycles * must_stop <= stops.size <= cycles * queue.vehicles
-  expect stops.all(stop => stop.behind_flagger + job.spacing() <= queue.reach)
+  expect stops.all(stop => stop.tail(job) <= queue.reach)
 }
 
 test "over capacity, vehicles pile up at the rate that the page says" {
@@ -124,19 +136,20 @@ test "a vehicle stops in the junction when the page says" {
     Cycle(Job { volume_a: 900, volume_b: 600, junction_a: Length.of(junction), surge_percent: 0 })
   :overloaded(growth) = queues.outlook(cycle, :a) else panic("this is too much traffic")
   stops = follow(cycle, :a, hour_ms).flat_map(trip => trip.stops)
-  blocking = stops.filter(stop => stop.behind_flagger + cycle.job.spacing() > junction)
-  first_ms = blocking.map(stop => stop.from_ms).min() else panic("it's reached within the hour")
+  blocking = stops.filter(stop => stop.tail(cycle.job) > junction)
+  first_ms = blocking.map(stop => stop.earliest_ms(cycle.job)).min()
+    else panic("it's reached within the hour")
 
   // The page may be early by the 4 s between one vehicle and the next.
   said = growth.seconds_to_junction else panic("a growing queue gets there")
   expect said <= (first_ms - first_held_ms(cycle, :a)) / 1000 <= said + 4
 }
 
-// How long after an end is first held a vehicle stops with its space further back than `distance`.
+// How long after an end is first held a vehicle stops with its tail further back than `distance`.
 fn first_stop_ms(cycle: Cycle, end: End, trips: [Trip], distance: Int) -> Int? {
   stops = trips.filter_map(trip => trip.stops.first())
-  beyond = stops.filter(stop => stop.behind_flagger + cycle.job.spacing() > distance)
-  (try beyond.map(stop => stop.from_ms).min()) - first_held_ms(cycle, end)
+  beyond = stops.filter(stop => stop.tail(cycle.job) > distance)
+  (try beyond.map(stop => stop.earliest_ms(cycle.job)).min()) - first_held_ms(cycle, end)
 }
 
 // A slow queue can take months to reach a far junction, so it's only followed for this many cycles.
