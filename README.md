@@ -15,16 +15,12 @@ address, so a plan can be bookmarked or sent, and it prints with a card for the 
     stet test --thorough --scripts    # some tests need Chromium
     stet release                      # writes the site to site/dist
 
-## Open questions
-
-- **Should a short queue have room for a whole truck?** The owner says that it should. Each vehicle
-  still gets the average space, so with 20 veh/h from B and 10% trucks, a junction 50 ft behind B is
-  called clear, though one truck takes 75 ft.
-
 ## Rules
 
-The brief leaves these open, and the owner has settled them. This must always hold:
+The brief leaves these open, and the owner has settled them. These must always hold:
 
+- If there are trucks, a junction is called clear only when its queue fits, with a truck in it and
+  the surge allowance on top.
 - Flaggers who follow the card never have opposing vehicles in the lane together, even after a turn
   is held.
 
@@ -38,6 +34,9 @@ The rest say what the page does.
 - **Demand exceeds capacity** when no turns of 10 to 180 s keep up with both ends. The busier end
   then gets 180 s, and the other a share in proportion to its traffic.
 - **If either end is over capacity,** neither is given a waiting time or a queue length.
+- **One vehicle of each queue counts as a truck,** if the share of trucks is above zero, and the
+  others take the average space. A queue of no vehicles has no length. Rates of growth, and the
+  vehicles in the drawings, go by the average space alone.
 - **A junction is clear** when a queue 50% longer than usual would end at it, or short of it. That
   goes for a closure that's over capacity too.
 - **A queue that barely grows** has its rate rounded up to 1 veh/h, but its time to a junction goes
@@ -69,8 +68,11 @@ These hold within that model, for every job that can be entered. The files are i
   plus the time to cover its space. If no turns would, the busier end gets the longest, and the other
   its share. (turns.stet, cycle.stet, job.stet)
 - **A queue has room for all who stop,** including those who join while its front moves off, rounded
-  up to a whole vehicle, at the average space each. Its length in a surge adds just the surge
-  allowance. (queues.stet)
+  up to a whole vehicle. One has a truck's space if there are trucks, and the rest have the average.
+  Its length in a surge adds just the surge allowance. (queues.stet, job.stet)
+- **Within capacity, a junction is called clear just when its queue fits,** with that truck in it and
+  the surge allowance on top. However thin the traffic, one that a single truck would block isn't
+  called clear, unless there are no trucks or nothing comes from that end. (limit.stet)
 - **The waits follow their formulas.** The longest runs from STOP until the first driver moves off.
   The average is Webster's uniform delay to the nearest second, and is at most half the longest,
   rounded up. (queues.stet)
@@ -80,8 +82,8 @@ These hold within that model, for every job that can be entered. The files are i
   (queues.stet)
 - **A growing queue is always given a time at which a surge can block its junction,** if it has one.
   To within a second, that's when the last vehicle that fits arrives, in the first turn whose queue
-  leaves no room for a surge. An end that keeps up is warned too, if its first queue leaves none.
-  (queues.stet)
+  leaves no room for a surge, with its truck counted. An end that keeps up is warned too, if its
+  first queue leaves none. (queues.stet)
 - **The longest closure is the longest,** in whole feet or meters. Every length up to it keeps up,
   with each queue clear of its junction in a surge, and no greater whole length does. The obstacle
   that's named is the one at the next whole length, or at 10 km if that comes first. Every longer
@@ -103,8 +105,8 @@ Those about waits and queues treat traffic as a steady stream, which can hold pa
 
 - That whole vehicles behave as that stream does. Both ends of generated jobs are compared with a
   simulation of single vehicles, in trips.tests, which gives the reason for each tolerance.
-  - None waits longer or stops further back than the page says. Their average wait is close to the
-    page's, though less so in thin traffic.
+  - None waits longer or stops further back than the page says, even with a truck at the head of its
+    queue. Their average wait is close to the page's, though less so in thin traffic.
   - Over capacity, they're followed for 20 cycles. They pile up at the page's rate, and meet the back
     of the queue where its growth in length says, to within one turn's vehicles. None stops within a
     surge of a junction sooner than the page says.

@@ -42,10 +42,13 @@ test "no two lines from opposite ends are in the lane together" {
 
 test "the queues, their surges and the junction are drawn at their distances" {
   tab = open_tab("/")
+
+  // Drawn vehicles have the average space. The surge lines, at 787.5 and 562.5 ft, allow for a
+  // truck.
   behind_b = measured(tab, ".end-b .standing").flat_map(corners => corners.map(corner => corner.0))
   expect (behind_b.min(), behind_b.max()) == (800, 800 + 330)
-  expect measured(tab, ".end-a .surge") == [[(-720, 0)]]
-  expect measured(tab, ".end-b .surge") == [[(800 + 495, 0)]]
+  expect measured(tab, ".end-a .surge") == [[(-788, 0)]]
+  expect measured(tab, ".end-b .surge") == [[(800 + 563, 0)]]
   expect measured(tab, ".end-a .junction") == [[(-1000, 0)]]
   expect tab.count(css(".diagram .end-b .junction")) == 0
 }
@@ -57,7 +60,7 @@ test "the axes are labeled in the chosen units" {
   expect tab.texts(css(".diagram .tick.below")).join(" ")
     == "800 ft 200 400 600 800 1,000 200 400 600"
   tab.click("Meters")
-  expect tab.texts(css(".diagram .tick.below")).join(" ") == "243.84 m 100 200 300 100"
+  expect tab.texts(css(".diagram .tick.below")).join(" ") == "243.84 m 100 200 300 100 200"
 }
 
 test "each label stands at its own distance or time" {

@@ -32,7 +32,7 @@ test "the assumptions can be changed" {
   tab = open_tab("/")
   tab.click("Assumptions")
   tab.type("Surge allowance", "100")
-  expect tab.texts(css("#queue-a strong")) == ["40 ft short of the junction"]
+  expect tab.texts(css("#queue-a strong")) == ["50 ft past the junction"]
   tab.type("Safety margin", "12")
   expect tab.texts(css(".phases dd"))[1] == "36 s"
 }
@@ -55,11 +55,12 @@ test "every field reaches its own part of the job" {
       + "900 ft; 700 ft; 7 s; 4 s; 15 s; 240 s; 1.9 s; 3.1 s; 35 %"
 
   // 1,275.5 ft at 44 ft/s takes 29 s. A cycle of 151 s brings 13.0 and 11.3 vehicles, which at
-  // 2.866 s each need 41.3 s and 36.5 s. Of those, 13 and 12 stop, in 33.5 ft each.
+  // 2.866 s each need 41.3 s and 36.5 s. Of those, 13 and 12 stop, in 75 ft for a
+  // truck and 33.5 ft for each of the rest.
   expect tab.texts(css(".phases dd")) == ["42 s", "36 s", "37 s", "36 s"]
   expect tab.texts(css(".ends .note")) == [
-    "That’s 13 vehicles. Allow 588 ft for a surge, which is 312 ft short of the junction.",
-    "That’s 12 vehicles. Allow 543 ft for a surge, which is 157 ft short of the junction.",
+    "That’s 13 vehicles. Allow 644 ft for a surge, which is 256 ft short of the junction.",
+    "That’s 12 vehicles. Allow 599 ft for a surge, which is 101 ft short of the junction.",
   ]
 }
 

@@ -83,6 +83,33 @@ pub fn Job.spacing(self) -> Int {
   car_space + (truck_space - car_space) / 100 * @truck_percent
 }
 
+// The road that a queue takes up. A short one can't count on the average, so if there are any
+// trucks, one of its vehicles is taken to be one.
+pub fn Job.queue_length(self, vehicles: Int) -> Int {
+  require 0 <= vehicles <= Int.max_value() / truck_space
+  claim never panics
+  claim if vehicles == 0 or @truck_percent == 0 {
+    result == vehicles * car_space
+  } else {
+    result == truck_space + (vehicles - 1) * @spacing()
+  }
+
+  if vehicles == 0 { 0 } else { @largest_space() + (vehicles - 1) * @spacing() }
+}
+
+// The most vehicles whose queue ends within `distance`.
+pub fn Job.vehicles_within(self, distance: Int) -> Int {
+  require 0 <= distance <= max_length
+  claim 0 <= result <= distance / car_space
+  claim @queue_length(result) <= distance < @queue_length(result + 1)
+
+  if distance < @largest_space() { 0 } else { 1 + (distance - @largest_space()) / @spacing() }
+}
+
+fn Job.largest_space(self) -> Int {
+  if @truck_percent > 0 { truck_space } else { car_space }
+}
+
 // The time between vehicles as a queue passes the flagger. Each driver reacts to the one ahead, and
 // then has one vehicle's space to make up, so trucks and low speeds both cost capacity.
 pub fn Job.headway_ms(self) -> Int {

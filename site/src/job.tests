@@ -16,6 +16,19 @@ test "trucks lengthen a queue" {
   expect Job { truck_percent: 100 }.spacing() == 75 * foot
 }
 
+test "one vehicle of a queue is a truck, if there are any" {
+  lengths = [0, 1, 100].map(truck_percent => {
+    [0, 1, 3].map(vehicles => Job { truck_percent }.queue_length(vehicles) / foot)
+  })
+
+  expect lengths == [[0, 25, 75], [0, 75, 126], [0, 75, 225]]
+}
+
+test "a vehicle fits only if all of its space does" {
+  distances = [75 * foot - 1, 75 * foot, 105 * foot - 1, 105 * foot]
+  expect distances.map(distance => Job {}.vehicles_within(distance)) == [0, 1, 1, 2]
+}
+
 test "trucks and low speeds slow a queue down" {
   expect Job { truck_percent: 0 }.headway_ms() == 1600 + 682
   expect Job { truck_percent: 10 }.headway_ms() == 1690 + 819

@@ -6,8 +6,8 @@ fn in_feet(limit: Limit) -> (Int, Obstacle)? {
 
 test "the junction that fills first sets the limit" {
   one = Job { junction_a: 1000 * foot }
-  expect in_feet(longest_closure(one)) == some((1318, :junction(:a)))
-  expect in_feet(longest_closure(Job { ..one, junction_b: 600 * foot }))
+  expect in_feet(longest_closure(one)) == some((1171, :junction(:a)))
+  expect in_feet(longest_closure(Job { ..one, junction_b: 675 * foot }))
     == some((1025, :junction(:b)))
 }
 
@@ -16,8 +16,8 @@ test "with no junction, capacity sets the limit" {
 }
 
 test "a queue may end just at its junction" {
-  expect obstacle(Cycle(Job { junction_a: 720 * foot })) is none
-  expect obstacle(Cycle(Job { junction_a: 720 * foot - 1 })) == :junction(:a)
+  expect obstacle(Cycle(Job { junction_a: 1575 * foot / 2 })) is none
+  expect obstacle(Cycle(Job { junction_a: 1575 * foot / 2 - 1 })) == :junction(:a)
 }
 
 test "sometimes no closure works, and sometimes any does" {
@@ -27,13 +27,13 @@ test "sometimes no closure works, and sometimes any does" {
 }
 
 test "the obstacle is the first that's met, though another waits beyond it" {
-  expect in_feet(longest_closure(Job { junction_a: 3100 * foot })) == some((4948, :junction(:a)))
-  expect in_feet(longest_closure(Job { junction_a: 3200 * foot })) == some((5131, :capacity))
+  expect in_feet(longest_closure(Job { junction_a: 3100 * foot })) == some((4838, :junction(:a)))
+  expect in_feet(longest_closure(Job { junction_a: 3300 * foot })) == some((5131, :capacity))
 }
 
 test "a limit is rounded down, unless it's whole already" {
   // 1,100 ft at 25 mph takes just 30 s, and 1,025 ft is 312.42 m.
-  near = Job { junction_b: 600 * foot }
+  near = Job { junction_b: 675 * foot }
   expect longest_whole_closure(near, :us) == :up_to(1025 * foot, :junction(:b))
   expect longest_whole_closure(near, :metric) == :up_to(312 * meter, :junction(:b))
 }

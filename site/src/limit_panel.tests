@@ -8,13 +8,13 @@ fn answer(tab: BrowserTab) -> List<Text> { tab.texts(css(".answer strong, .answe
 test "the longest closure clears the junction, and a foot more doesn't" {
   tab = open_tab("/")
   expect answer(tab)
-    == ["1,318 ft", "Any longer, and a surge in the queue at A would block its junction."]
-  expect tab.texts(css(".verdict a")) == ["Longest closure: 1,318 ft"]
+    == ["1,171 ft", "Any longer, and a surge in the queue at A would block its junction."]
+  expect tab.texts(css(".verdict a")) == ["Longest closure: 1,171 ft"]
 
-  tab.type("Closure length", "1319")
+  tab.type("Closure length", "1172")
   expect tab.is_visible("The queue can block the junction behind A.")
   tab.click("Use this length")
-  expect tab.value("Closure length") == "1,318"
+  expect tab.value("Closure length") == "1,171"
   expect tab.is_visible("This closure keeps up.") and tab.is_disabled("Use this length")
 }
 
@@ -22,15 +22,15 @@ test "in meters, the longest closure is rounded down too" {
   tab = open_tab("/")
   tab.click("Meters")
   tab.click("Use this length")
-  expect answer(tab)[0] == "401 m" and tab.value("Closure length") == "401"
+  expect answer(tab)[0] == "357 m" and tab.value("Closure length") == "357"
   expect tab.is_visible("This closure keeps up.")
-  tab.type("Closure length", "402")
+  tab.type("Closure length", "358")
   expect tab.is_visible("The queue can block the junction behind A.")
 }
 
 test "the answer says what sets the limit" {
   tab = open_tab("/")
-  tab.type("Junction behind B", "600")
+  tab.type("Junction behind B", "675")
   expect answer(tab)
     == ["1,025 ft", "Any longer, and a surge in the queue at B would block its junction."]
 
@@ -56,12 +56,38 @@ test "there's no length to use if none works, or if all do" {
   expect answer(tab)[0] == "At least 32,808 ft" and not tab.is_visible("Use this length")
 }
 
+test "an end with no trucks, or no traffic, needs no room for a truck" {
+  tab = open_tab("/")
+  tab.type("Junction behind B", "50")
+  tab.type("Traffic from B", "0")
+  expect tab.is_visible("This closure keeps up.") and answer(tab)[0] == "1,721 ft"
+
+  tab.type("Traffic from B", "20")
+  tab.type("Share of trucks", "0")
+  expect tab.is_visible("This closure keeps up.") and answer(tab)[0] == "1,978 ft"
+  expect tab.texts(css("#queue-b dd"))[2] == "25 ft"
+  expect tab.texts(css("#queue-b .note"))
+    == ["That’s 1 vehicle. Allow 38 ft for a surge, which is 12 ft short of the junction."]
+}
+
+test "a queue that's all trucks needs no more room" {
+  tab = open_tab("/")
+  tab.type("Share of trucks", "100")
+  tab.type("Traffic from A", "200")
+  tab.type("Traffic from B", "200")
+  expect answer(tab)[0] == "915 ft"
+  for end in ["a", "b"] {
+    expect tab.texts(css("#queue-{end} dd"))[2] == "600 ft"
+    expect tab.has_text(css("#queue-{end}"), "That’s 8 vehicles. Allow 900 ft for a surge")
+  }
+}
+
 test "a limit that's short of the first whole foot isn't offered" {
   // The limit is 32.89 ft, or 10.02 m.
   tab = open_tab("/")
   tab.type("Speed through it", "24.52")
   tab.type("Traffic from A", "440")
-  tab.type("Junction behind A", "270")
+  tab.type("Junction behind A", "338")
   expect answer(tab) == [
     "None",
     "Even at 33 ft, a surge in the queue at A would block its junction. Try a quieter hour.",
@@ -78,13 +104,13 @@ test "the chart agrees with the figures" {
   // The line for the closure is at 800 ft, and the one for the junction is at 1,000 ft.
   entered_x = pieces(tab, ".chart .entered")[0][0].x
   junction_y = pieces(tab, ".chart .junction")[0][0].y
-  for (end, expected) in [("a", 720), ("b", 495)] {
+  for (end, expected) in [("a", 787.5), ("b", 562.5)] {
     curve = pieces(tab, ".chart .end-{end} .curve")[0]
     point = curve.last_where(it => it.x <= entered_x) else panic("the curve starts too late")
-    expect nearest((100.0 - point.y) / (100.0 - junction_y) * 1000.0) == expected
+    expect ((100.0 - point.y) / (100.0 - junction_y) * 1000.0 - expected).abs() < 0.5
   }
 
-  expect nearest(number(tab, css(".chart .fits"), "width") / entered_x * 800.0) == 1318
+  expect nearest(number(tab, css(".chart .fits"), "width") / entered_x * 800.0) == 1171
   expect nearest(number(tab, css(".chart .below", text: "1,500"), "style") / entered_x * 800.0)
     == 1500
   expect is_placed_at(tab, css(".chart .left", text: "1,000"), junction_y)

@@ -30,6 +30,8 @@ pub view Method(current: Job, units: Units) {
         <dd>
           "A car takes up {units.exactly(car_space)} and a truck {units.exactly(truck_space)}. "
           "A queue counts all who stop, even after its front has moved off. "
+          "If there are trucks, one vehicle of each queue counts as a truck, and the others take "
+          "the average space of {units.exactly(current.spacing())}. "
           "A surge is {current.surge_percent}% longer."
         </dd>
       </div>

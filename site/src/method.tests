@@ -6,6 +6,10 @@ test "the working has this job's numbers" {
   tab = open_tab("/")
   expect tab.has_text(css("#method"), "875 ft in all. That’s rounded up to 24 s,")
   expect tab.has_text(css("#method"), "every 2.509 s:")
+  expect tab.has_text(
+    css("#method"),
+    "one vehicle of each queue counts as a truck, and the others take the average space of 30 ft.",
+  )
 }
 
 test "a printout has every figure that the plan rests on, and no controls" {

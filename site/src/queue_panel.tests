@@ -6,25 +6,25 @@ test "each end shows its own waits and queue" {
   tab = open_tab("/")
   expect tab.is_visible("This closure keeps up.")
   expect tab.texts(css("#queue-a dt")) == ["Average wait", "Longest wait", "Queue length"]
-  expect tab.texts(css("#queue-a dd")) == ["45 s", "1 min 31 s", "480 ft"]
-  expect tab.texts(css("#queue-b dd")) == ["51 s", "1 min 42 s", "330 ft"]
+  expect tab.texts(css("#queue-a dd")) == ["45 s", "1 min 31 s", "525 ft"]
+  expect tab.texts(css("#queue-b dd")) == ["51 s", "1 min 42 s", "375 ft"]
   expect tab.texts(css(".ends .note")) == [
-    "That’s 16 vehicles. Allow 720 ft for a surge, which is 280 ft short of the junction.",
-    "That’s 11 vehicles. Allow 495 ft for a surge.",
+    "That’s 16 vehicles. Allow 788 ft for a surge, which is 212 ft short of the junction.",
+    "That’s 11 vehicles. Allow 563 ft for a surge.",
   ]
 
   tab.click("Meters")
-  expect tab.texts(css("#queue-a dd")) == ["45 s", "1 min 31 s", "147 m"]
-  expect tab.texts(css("#queue-a strong")) == ["85 m short of the junction"]
+  expect tab.texts(css("#queue-a dd")) == ["45 s", "1 min 31 s", "161 m"]
+  expect tab.texts(css("#queue-a strong")) == ["64 m short of the junction"]
 }
 
 test "each junction that can be blocked is named" {
   tab = open_tab("/")
   tab.type("Junction behind B", "400")
   expect tab.is_visible("The queue can block the junction behind B.")
-  expect tab.texts(css("#queue-b strong")) == ["95 ft past the junction"]
+  expect tab.texts(css("#queue-b strong")) == ["163 ft past the junction"]
 
-  tab.type("Junction behind A", "719")
+  tab.type("Junction behind A", "787")
   expect tab.is_visible("The queue can block the junction behind A and behind B.")
 }
 
@@ -108,14 +108,14 @@ test "a foot more of closure doesn't put off the blocking of a junction" {
   tab.type("Junction behind A", "2500")
   tab.type("Junction behind B", "2000")
   tab.type("Closure length", "5131")
-  expect tab.texts(css(".ends strong")) == ["695 ft past the junction", "295 ft past the junction"]
+  expect tab.texts(css(".ends strong")) == ["763 ft past the junction", "363 ft past the junction"]
 
-  // With room for a surge, 55 vehicles fit behind A and 44 behind B. The last of them are due after
-  // 471 s and 528 s, and get to the back of their queues 45 s and 36 s sooner.
+  // With room for a surge, 54 vehicles fit behind A and 42 behind B. The last of them are due after
+  // 463 s and 504 s, and get to the back of their queues 45 s and 36 s sooner.
   tab.type("Closure length", "5132")
   expect tab.is_visible("Demand exceeds capacity.")
-  expect tab.has_text(css("#queue-a"), "the junction in about 7 min.")
-  expect tab.has_text(css("#queue-b"), "the junction in about 8 min.")
+  expect tab.has_text(css("#queue-a"), "the junction in about 6 min.")
+  expect tab.has_text(css("#queue-b"), "the junction in about 7 min.")
 }
 
 test "an end with no traffic has no figures" {

@@ -4,7 +4,7 @@ import ./job { End, Job, Length, car_space, hour_ms, max_length, truck_space }
 import ./turns { load_ms }
 
 // A queue that empties at every turn. Waits are in seconds, and `reach` is how far behind the
-// flagger the last vehicle stops.
+// flagger it ends.
 pub data Steady {
   average_wait: Int,
   longest_wait: Int,
@@ -32,7 +32,7 @@ pub fn outlook(cycle: Cycle, end: End) -> Outlook {
     found.average_wait == average_wait(cycle, end)
       and found.longest_wait == held_seconds(cycle, end)
       and found.vehicles == stopped_vehicles(cycle, end)
-      and found.reach == found.vehicles * cycle.job.spacing()
+      and found.reach == cycle.job.queue_length(found.vehicles)
       and found.surge_reach == surge_reach(cycle, end)
   }
 
@@ -97,14 +97,14 @@ pub fn surge_reach(cycle: Cycle, end: End) -> Int {
   claim never panics
 
   // It's the space of all who stop, and the surge allowance on top, rounded up to a micron.
-  spec usual = stopped_vehicles(cycle, end) * cycle.job.spacing()
+  spec usual = cycle.job.queue_length(stopped_vehicles(cycle, end))
   claim (result - usual - 1) * 100 < usual * cycle.job.surge_percent <= (result - usual) * 100
 
   // There's room at least for everyone who arrives while the flagger shows STOP.
   spec stopped_for = cycle.seconds - cycle.turns.at(end)
   claim result * 3600 >= cycle.job.volume(end) * stopped_for * cycle.job.spacing()
 
-  reach = stopped_vehicles(cycle, end) * cycle.job.spacing()
+  reach = cycle.job.queue_length(stopped_vehicles(cycle, end))
 
   // The usual queue has that room already, and the allowance only adds to it.
   proof mul_monotonic(
@@ -137,7 +137,7 @@ fn steady(cycle: Cycle, end: End) -> Steady {
     average_wait: average_wait(cycle, end),
     longest_wait: held_seconds(cycle, end),
     vehicles,
-    reach: vehicles * cycle.job.spacing(),
+    reach: cycle.job.queue_length(vehicles),
     surge_reach: surge_reach(cycle, end),
   }
 }
@@ -243,7 +243,7 @@ fn seconds_to_junction(cycle: Cycle, end: End) -> Int? {
     none => result is none
     some(distance) => {
       clear = usual_room(cycle.job, distance)
-      fitting = clear / cycle.job.spacing()
+      fitting = cycle.job.vehicles_within(clear)
       match turns_until_overflow(cycle, end, fitting) {
         none => result is none
         some(count) => result is some(seconds)
@@ -256,7 +256,7 @@ fn seconds_to_junction(cycle: Cycle, end: End) -> Int? {
   reach = usual_room(job, try job.junction(end))
   if job.volume(end) == 0 { return none }
 
-  room = reach / job.spacing()
+  room = job.vehicles_within(reach)
   turn_count = try turns_until_overflow(cycle, end, room)
   gone_through = (turn_count * moving_seconds(cycle, end) * 1000).ceil_div(job.headway_ms())
   passing_time(job, end, gone_through + room, reach)
@@ -275,7 +275,14 @@ pub proof fn overload_hides_no_blocked_junction(cycle: Cycle, end: End, count: S
     and seconds * job.volume(end) <= count * 3600
 
   if job.junction(end) is some(junction) {
-    fitting = usual_room(job, junction) / job.spacing()
+    fitting = job.vehicles_within(usual_room(job, junction))
+
+    // Those fit in a surge, and so would any fewer.
+    prove fit_in_surge(job, fitting, junction)
+    if count < fitting {
+      mul_monotonic(count + 1, fitting, job.spacing() * (100 + job.surge_percent))
+    }
+
     prove fitting <= count
 
     // Fewer vehicles have had less time to catch up.

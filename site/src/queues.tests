@@ -5,26 +5,27 @@ test "waits and queues at a closure that keeps up" {
 
   // End A is held for 91 s, in which 10.6 vehicles come. Its traffic needs 29.3% of the time, so
   // 10.6 / 0.707 = 15.01 have to stop, and the average wait is 91² / (2 × 129 × 0.707) = 45.4 s.
+  // A truck takes 75 ft, and the other 15 take 30 ft each.
   expect outlook(cycle, :a) == :steady(Steady {
     average_wait: 45,
     longest_wait: 91,
     vehicles: 16,
-    reach: 480 * foot,
-    surge_reach: 720 * foot,
+    reach: 525 * foot,
+    surge_reach: 1575 * foot / 2,
   })
 
   expect outlook(cycle, :b) == :steady(Steady {
     average_wait: 51,
     longest_wait: 102,
     vehicles: 11,
-    reach: 330 * foot,
-    surge_reach: 495 * foot,
+    reach: 375 * foot,
+    surge_reach: 1125 * foot / 2,
   })
 }
 
 test "the surge allowance is a share of the whole queue" {
   reaches = [0, 25, 100].map(surge_percent => surge_reach(Cycle(Job { surge_percent }), :b))
-  expect reaches == [330 * foot, 825 * foot / 2, 660 * foot]
+  expect reaches == [375 * foot, 1875 * foot / 4, 750 * foot]
 }
 
 test "an end with no traffic has no queue" {
@@ -51,23 +52,23 @@ test "a quiet end gets no waiting time while the other is over capacity" {
 }
 
 test "a near junction is reached by the very first queue" {
-  // 33 vehicles fit. The next is due at the flagger after 132 s, and at the junction 27 s sooner.
+  // A truck and 30 more fit. The last is at the junction 27 s before it's due, at 124 s.
   job = Job { volume_a: 900, volume_b: 600, junction_a: 1000 * foot }
-  expect seconds_to_junction(Cycle(Job { ..job, surge_percent: 0 }), :a) == 105
+  expect seconds_to_junction(Cycle(Job { ..job, surge_percent: 0 }), :a) == 97
 
-  // With room for a surge, 22 fit in 667 ft, and that's 88 − 18 s.
-  expect seconds_to_junction(Cycle(job), :a) == 70
+  // With room for a surge, 20 fit in 667 ft, and that's 80 − 18 s.
+  expect seconds_to_junction(Cycle(job), :a) == 62
 }
 
 test "a far junction is reached once enough has been left behind" {
-  // 200 vehicles fit. The first queue stops 122, and each later one 51.5 more, so the third
-  // overflows. By then 142 have gone through, and the 342nd passes the junction at 1368 − 163 s.
+  // 198 vehicles fit. The first queue stops 122, and each later one 51.5 more, so the third
+  // overflows. By then 142 have gone through, and the 340th passes the junction at 1360 − 163 s.
   job = Job { volume_a: 900, volume_b: 600, junction_a: 6000 * foot }
-  expect seconds_to_junction(Cycle(Job { ..job, surge_percent: 0 }), :a) == 1205
+  expect seconds_to_junction(Cycle(Job { ..job, surge_percent: 0 }), :a) == 1197
 
-  // With room for a surge, 133 fit in 4,000 ft, so the second overflows. The 204th is there at
-  // 816 − 109 s.
-  expect seconds_to_junction(Cycle(job), :a) == 707
+  // With room for a surge, 131 fit in 4,000 ft, so the second overflows. The 202nd is there at
+  // 808 − 109 s.
+  expect seconds_to_junction(Cycle(job), :a) == 699
 }
 
 test "every job has an outlook that makes sense" (job: Job, end: End) {

@@ -48,13 +48,13 @@ test "a link with a letter missing says so, and doesn't fill in a figure of its 
 
 test "going back from a jump down the page loses no figures" {
   tab = open_tab("/")
-  tab.click("Longest closure: 1,318 ft")
+  tab.click("Longest closure: 1,171 ft")
   tab.click("Use this length")
   wait(1s)
   tab.back()
   wait(1s)
   tab.reload()
-  expect tab.value("Closure length") == "1,318"
+  expect tab.value("Closure length") == "1,171"
 }
 
 test "a reload gives no plan for the first digits of a refused figure" {

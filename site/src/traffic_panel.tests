@@ -5,16 +5,17 @@ with test_tabs
 fn moment(tab: BrowserTab) -> Text { tab.texts(css(".moment"))[0] }
 
 test "the traffic plays until it's paused, and goes on from there" {
+  // The picture is 2,642 ft wide, which takes 72 s to drive, so it plays at 9× speed.
   tab = open_tab("/")
   wait(2100ms)
   tab.click("Pause")
-  expect moment(tab) == "0:16 · A flows"
+  expect moment(tab) == "0:18 · A flows"
   wait(5s)
-  expect moment(tab) == "0:16 · A flows"
+  expect moment(tab) == "0:18 · A flows"
 
   tab.click("Play")
   wait(1s)
-  expect moment(tab) == "0:24 · A flows"
+  expect moment(tab) == "0:27 · A flows"
 }
 
 test "nothing moves for someone who has asked for less motion" {

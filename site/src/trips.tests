@@ -210,11 +210,12 @@ test "at any closure over capacity, either junction is reached when the page say
 
 test "an end that keeps up is still warned if each of its queues reaches the junction" {
   // End B is held for 241 s, in which 2.7 vehicles come. Just one fits, and it's due after 90 s.
-  cycle = Cycle(Job { volume_a: 1500, volume_b: 40, junction_b: 50 * foot })
+  // It gets to the back of the queue 2 s sooner.
+  cycle = Cycle(Job { volume_a: 1500, volume_b: 40, junction_b: 113 * foot })
   expect queues.outlook(cycle, :b) == :overloaded(queues.Growth {
     vehicles_an_hour: 0,
     length_an_hour: 0,
-    seconds_to_junction: 90,
+    seconds_to_junction: 88,
   })
 
   expect_timely_warning(cycle, :b)

@@ -5,11 +5,11 @@ with test_tabs
 test "each level of traffic has its own plan" {
   tab = open_tab("/")
   expect tab.texts(css("#what-if td")).chunks(5).map(row => row.join(" | ")) == [
-    "Half | 16 s, 12 s | 86 s | Keeps up | 4,765 ft",
-    "25% less | 26 s, 20 s | 104 s | Keeps up | 2,491 ft",
-    "As entered | 41 s, 30 s | 129 s | Keeps up | 1,318 ft",
-    "25% more | 66 s, 48 s | 172 s | Can block a junction | 621 ft",
-    "50% more | 118 s, 85 s | 261 s | Can block a junction | 181 ft",
+    "Half | 16 s, 12 s | 86 s | Keeps up | 4,325 ft",
+    "25% less | 26 s, 20 s | 104 s | Keeps up | 2,235 ft",
+    "As entered | 41 s, 30 s | 129 s | Keeps up | 1,171 ft",
+    "25% more | 66 s, 48 s | 172 s | Can block a junction | 548 ft",
+    "50% more | 118 s, 85 s | 261 s | Can block a junction | 108 ft",
     "Double | 180 s, 130 s | 368 s | Over capacity | None",
   ]
 }
