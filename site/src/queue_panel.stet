@@ -105,15 +105,19 @@ view GrowingQueue(plan: Cycle, end: End, growth: Growth, units: Units) {
       "which is faster than the traffic drives."
     }
     if growth.seconds_to_junction is some(seconds) {
-      <strong class="bad">" A surge can block the junction in {roughly(seconds)}."</strong>
+      <strong class="bad">" A surge can block the junction {roughly(seconds)}."</strong>
     }
   </p>
 }
 
 // Rounds down, so that nobody counts on more time than there is.
 fn roughly(seconds: Int) -> Text {
-  if seconds < 60 { return "under a minute" }
-  if seconds < 2 * 3600 { "about {seconds / 60} min" } else { "about {seconds / 3600} hours" }
+  if seconds < 60 { return "in under a minute" }
+  if seconds < 2 * 3600 { return "in about {seconds / 60} min" }
+  if seconds < 24 * 3600 { "in about {seconds / 3600} hours" } else { "after a day or more" }
 }
 
-expect [59, 7199, 7200].map(roughly) == ["under a minute", "about 119 min", "about 2 hours"]
+expect [59, 7199, 7200].map(roughly)
+  == ["in under a minute", "in about 119 min", "in about 2 hours"]
+
+expect [86_399, 86_400].map(roughly) == ["in about 23 hours", "after a day or more"]

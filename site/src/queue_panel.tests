@@ -86,6 +86,16 @@ test "end B has its own growth and its own junction, in meters too" {
   ]
 }
 
+test "a queue that barely grows isn't given thousands of hours" {
+  tab = open_tab("/")
+  tab.type("Closure length", "5400")
+  tab.type("Traffic from A", "407")
+  tab.type("Junction behind A", "5000")
+  expect tab.texts(css("#queue-a dd"))[1] == "1 veh/h"
+  expect tab.texts(css("#queue-a strong"))
+    == ["A surge can block the junction after a day or more."]
+}
+
 test "a queue that outruns its traffic says so" {
   tab = open_tab("/")
   tab.type("Speed through it", "5")
