@@ -29,7 +29,8 @@ The rest say what the page does.
 - **The turns have no time to spare,** so the card says what to do about a queue that's left. Within
   capacity, the flagger tells the other, and holds SLOW until it has gone, but never past the longest
   turn. Every later time moves back by as much, and both ends show STOP for the lane's whole time to
-  empty, counted from when the paddle really turns. The waits and queues count on this. Over
+  empty, counted from when the paddle really turns. The other flagger may not see that paddle, so the
+  card says to tell them then too. The waits and queues count on each queue being cleared. Over
   capacity, each turn ends on time, even with vehicles waiting.
 - **Demand exceeds capacity** when no turns of 10 to 180 s keep up with both ends. The busier end
   then gets 180 s, and the other a share in proportion to its traffic.

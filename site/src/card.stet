@@ -2,7 +2,7 @@
 import fields
 import ./cycle { Cycle, Phase, Span }
 import ./job { End, truck_space }
-import ./units { seconds_on, stopwatch }
+import ./units { duration, seconds_on, stopwatch }
 
 pub fn phase_name(phase: Phase) -> Text {
   match phase {
@@ -52,4 +52,13 @@ fn step(span: Span) -> Step {
     a: paddle(span.phase, :a),
     b: paddle(span.phase, :b),
   }
+}
+
+// How long a turn may last in all, if it's held for a queue, and how long both ends then show STOP.
+pub data Hold { longest_turn: Text, all_stop: Text }
+
+// Over capacity a queue never goes, so no turn is held.
+pub fn hold(plan: Cycle) -> Hold? {
+  if not plan.keeps_up() { return none }
+  Hold { longest_turn: stopwatch(plan.job.longest_turn), all_stop: duration(plan.job.clearance()) }
 }

@@ -38,7 +38,8 @@ pub view Method(current: Job, units: Units) {
     </dl>
     <p class="note">
       "These are estimates for planning. They take traffic to arrive evenly and to keep one speed, "
-      "with no side roads or work vehicles in the closure. Your road authority’s rules come first."
+      "with no side roads or work vehicles in the closure. Within capacity, the waits and queues "
+      "count on flaggers clearing each queue. Your road authority’s rules come first."
     </p>
   </section>
 }

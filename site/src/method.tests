@@ -12,6 +12,14 @@ test "the working has this job's numbers" {
   )
 }
 
+test "the note on the estimates says what they ask of the flaggers" {
+  tab = open_tab("/")
+  expect tab.has_text(
+    css("#method .note"),
+    "the waits and queues count on flaggers clearing each queue.",
+  )
+}
+
 test "a printout has every figure that the plan rests on, and no controls" {
   tab = open_tab("/")
   expect not tab.is_visible(css("#entered")) and tab.is_visible("Print")

@@ -53,7 +53,22 @@ pub view FlaggerCard(plan: Cycle) {
         <span class.slow={text == "SLOW"} class.stop={text == "STOP"}>{text}</span>
       }
     </data_table.Table>
-    <p class="note">
+    if card.hold(plan) is some(hold) {
+      <p>
+        <strong>"If vehicles are still queued when your turn ends, "</strong>
+        "tell the other flagger, and hold SLOW until they have gone, but never past the longest "
+        "turn, which lasts " <strong>{hold.longest_turn}</strong> "."
+      </p>
+      <p>
+        "Every later time on the card then moves back by as much. Tell the other flagger as you "
+        "turn to STOP. "
+        <strong>"Both ends still show STOP for the whole {hold.all_stop}, "</strong>
+        "counted from when the paddle really turns."
+      </p>
+    } else {
+      <p><strong>"End each turn on time, "</strong> "even with vehicles waiting."</p>
+    }
+    <p>
       <strong>"Never release traffic by the clock alone. "</strong>
       "Wait until the last vehicle from the other end has come out."
     </p>

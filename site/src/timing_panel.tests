@@ -6,6 +6,61 @@ fn card_rows(tab: BrowserTab) -> List<Text> {
   tab.texts(css("#card td")).chunks(5).map(row => row.join(" "))
 }
 
+fn instructions(tab: BrowserTab) -> List<Text> { tab.texts(css("#card > p")) }
+
+const clock_warning = "Never release traffic by the clock alone. "
+  + "Wait until the last vehicle from the other end has come out."
+
+fn holding(longest_turn: Str, all_stop: Str) -> List<Text> {
+  [
+    "If vehicles are still queued when your turn ends, tell the other flagger, and hold SLOW until "
+      + "they have gone, but never past the longest turn, which lasts {longest_turn}.",
+    "Every later time on the card then moves back by as much. Tell the other flagger as you turn "
+      + "to STOP. Both ends still show STOP for the whole {all_stop}, counted from when the paddle "
+      + "really turns.",
+    clock_warning,
+  ]
+}
+
+test "the card says how to hold a turn for a queue, on the screen and on paper" {
+  tab = open_tab("/")
+  tab.set_printing(each(false, true))
+  expect instructions(tab) == holding("3:00", "29 s")
+  expect tab.is_visible("3:00") and tab.is_visible("Both ends still show STOP for the whole 29 s,")
+}
+
+test "a held turn has this job's times" {
+  tab = open_tab("/")
+  tab.click("Assumptions")
+  tab.type("Longest turn", "120")
+  tab.type("Safety margin", "10")
+  expect instructions(tab) == holding("2:00", "34 s")
+
+  // Someone with a stopwatch could take "144 s" for 1:44.
+  tab.type("Longest turn", "900")
+  tab.type("Safety margin", "120")
+  expect instructions(tab) == holding("15:00", "2 min 24 s")
+}
+
+test "turns are held right up to capacity, even where a junction can be blocked" {
+  tab = open_tab("/")
+  tab.type("Closure length", "5131")
+  expect tab.is_visible("The queue can block the junction behind A.")
+  expect instructions(tab) == holding("3:00", "2 min 27 s")
+  tab.type("Closure length", "5132")
+  expect not tab.has_text(css("#card"), "hold")
+}
+
+test "over capacity, the card says to end each turn on time, on the screen and on paper" {
+  tab = open_tab("/")
+  tab.type("Traffic from A", "1400")
+  tab.type("Traffic from B", "20")
+  tab.type("Junction behind B", "50")
+  tab.set_printing(each(false, true))
+  expect instructions(tab) == ["End each turn on time, even with vehicles waiting.", clock_warning]
+  expect tab.is_visible("End each turn on time,") and card_rows(tab).size == 4
+}
+
 test "the card follows each change" {
   tab = open_tab("/")
   tab.type("Traffic from A", "600")
@@ -85,7 +140,7 @@ test "there's no card while a field is wrong, on the screen or on paper" {
   tab = open_tab("/")
   expect tab.is_visible(css("#card td span"))
   tab.type("Closure length", "8,00")
-  expect not tab.is_visible(css("#card td span"))
+  expect not tab.is_visible(css("#card td span")) and not tab.is_visible(css("#card > p"))
   tab.set_printing(true)
-  expect not tab.is_visible(css("#card td span"))
+  expect not tab.is_visible(css("#card td span")) and not tab.is_visible(css("#card > p"))
 }
