@@ -41,8 +41,8 @@ The rest say what the page does.
 - **A junction is clear** when a queue 50% longer than usual would end at it, or short of it. That
   goes for a closure that's over capacity too.
 - **A queue that barely grows** has its rate rounded up to 1 veh/h, but its time to a junction goes
-  by the exact rate. From 24 hours on, that's given as "after a day or more". It can be many cycles
-  early, as with 120 minutes where single vehicles take over 150.
+  by the exact rate. From 24 hours on, that's given as "after a day or more". The time can be many
+  cycles early.
 - **The card goes on counting minutes past the hour,** as in 137:17.
 - **A longest closure between 10 m and 33 ft is "None" in feet,** since no whole number of feet that
   can be entered works.
@@ -64,6 +64,11 @@ These hold within that model, for every job that can be entered. The files are i
 - **The flaggers' card keeps both of those rules.** Going by the times as they're written, its rows
   fill the cycle, each end shows SLOW for just its own turn, and then both show STOP for long enough
   to get a truck out, plus the margin. (card.stet, units.stet)
+- **Holding turns keeps opposing vehicles apart too,** whichever turns are held and for however long,
+  provided that both flaggers move their later times back by as much. That comes to the same as
+  counting the card's time for STOP from when the paddle really turns. The card has that time and the
+  job's longest turn just when the closure is within capacity. The words around them are only tested.
+  (card.stet, units.stet)
 - **The turns are the shortest that keep up.** If any allowed turns would pass a whole cycle's
   traffic, the chosen ones do, and neither is longer. Each vehicle takes the average following gap,
   plus the time to cover its space. If no turns would, the busier end gets the longest, and the other
@@ -100,7 +105,9 @@ These hold within that model, for every job that can be entered. The files are i
 - A job's text in a link reads back as the same job. (link.stet)
 
 The proofs stop at the values that the views are given, and at the text that a field hands over.
-Those about waits and queues treat traffic as a steady stream, which can hold part of a vehicle.
+Those about waits and queues treat traffic as a steady stream, which can hold part of a vehicle, so
+no turn has to be held. A turn that is held lengthens the other end's wait and queue, and the page
+has only the surge allowance for that.
 
 ## What's only tested
 
@@ -113,7 +120,8 @@ Those about waits and queues treat traffic as a steady stream, which can hold pa
     surge of a junction sooner than the page says.
 - All that the page shows. Tests read back the figures, the tables, the diagram, the road and the
   chart. The flaggers' card is also read after changes, over capacity, for the longest cycle and as
-  it's printed. Queues are rounded up, and the room that's left is rounded down.
+  it's printed, and so is what it says about holding a turn. Queues are rounded up, and the room
+  that's left is rounded down.
 - That the plan is for what's typed. Each field reaches its own part of the job, and after every
   event of a page test, the job must have each typed figure that isn't refused (worksheet.stet). No
   plan shows while a field is unfinished or out of range, even after a reload, which leaves "?" in

@@ -1,8 +1,8 @@
 // The words and times on the flaggers' card.
 import fields
-import ./cycle { Cycle, Phase, Span }
+import ./cycle { Cycle, Phase, Span, is_in_lane }
 import ./job { End, truck_space }
-import ./units { duration, seconds_on, stopwatch }
+import ./units { duration, seconds_in, seconds_on, stopwatch }
 
 pub fn phase_name(phase: Phase) -> Text {
   match phase {
@@ -59,6 +59,58 @@ pub data Hold { longest_turn: Text, all_stop: Text }
 
 // Over capacity a queue never goes, so no turn is held.
 pub fn hold(plan: Cycle) -> Hold? {
+  claim (result is none) == not plan.keeps_up()
+  claim if result is some(written) {
+    seconds_on(written.longest_turn) == plan.job.longest_turn
+      and seconds_in(written.all_stop) == steps(plan)[1].lasts()
+      and seconds_in(written.all_stop) == steps(plan)[3].lasts()
+  }
+
   if not plan.keeps_up() { return none }
   Hold { longest_turn: stopwatch(plan.job.longest_turn), all_stop: duration(plan.job.clearance()) }
+}
+
+// When a turn starts and ends, for flaggers who go by what's written. Turns count from A's first,
+// and each is held for its `held_ms`, which moves every later time back by as much.
+spec fn slow_ms(rows: [Step], held_ms: [Size], turn: Int) -> Int {
+  written = turn / 2 * seconds_on(rows[3].finish) + seconds_on(rows[turn % 2 * 2].start)
+  written * 1000 + held_ms[..turn].sum()
+}
+
+spec fn stop_ms(rows: [Step], held_ms: [Size], turn: Int) -> Int {
+  slow_ms(rows, held_ms, turn) + rows[turn % 2 * 2].lasts() * 1000 + held_ms[turn]
+}
+
+// The card gives two ways to tell when the next turn starts, and they agree. One is its time in the
+// table, moved back, and the other is to count from when the paddle really turns.
+pub proof fn holding_keeps_the_whole_stop(plan: Cycle, held_ms: [Size], turn: Int) {
+  require 0 <= turn < held_ms.size
+
+  spec rows = steps(plan)
+  spec stopped_ms = slow_ms(rows, held_ms, turn + 1) - stop_ms(rows, held_ms, turn)
+  claim stopped_ms == plan.job.clearance() * 1000
+  claim if hold(plan) is some(written) { stopped_ms == seconds_in(written.all_stop) * 1000 }
+}
+
+// Take a vehicle that was let in during one turn, and another from any later turn. However long any
+// turns were held, the first has been out of the lane for the safety margin before the second goes.
+pub proof fn held_turns_keep_vehicles_apart(
+  plan: Cycle,
+  held_ms: [Size],
+  first_turn: Int,
+  second_turn: Int,
+  first_ms: Int,
+  now_ms: Int,
+) {
+  spec rows = steps(plan)
+
+  require 0 <= first_turn < second_turn <= held_ms.size
+  require first_ms <= stop_ms(rows, held_ms, first_turn) and is_in_lane(plan.job, first_ms, now_ms)
+
+  claim now_ms + plan.job.margin * 1000 < slow_ms(rows, held_ms, second_turn)
+
+  holding_keeps_the_whole_stop(plan, held_ms, second_turn - 1)
+  if first_turn < second_turn - 1 {
+    held_turns_keep_vehicles_apart(plan, held_ms, first_turn, second_turn - 1, first_ms, now_ms)
+  }
 }

@@ -69,7 +69,7 @@ pub fn Cycle.span_at(self, time_ms: Int) -> Span {
 
 // Whether any part of a truck that passed its flagger at `entered_ms` is in the lane. This goes by
 // distance and speed alone, so that it can't share a mistake with `Job.clearance`.
-spec fn is_in_lane(job: Job, entered_ms: Int, now_ms: Int) -> Bool {
+pub spec fn is_in_lane(job: Job, entered_ms: Int, now_ms: Int) -> Bool {
   entered_ms <= now_ms and (now_ms - entered_ms) * job.speed < (job.length + truck_space) * hour_ms
 }
 

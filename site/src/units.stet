@@ -54,7 +54,21 @@ pub fn stopwatch(seconds: Int) -> Text {
   "{seconds / 60}:{(seconds % 60).zero_pad(2)}"
 }
 
+// The time that someone reads from "29 s", "2 min" or "2 min 24 s", or else -1.
+pub spec fn seconds_in(text: [u8]) -> Int {
+  (before, some(after)) = text.cut(' ') else return -1
+  count = before.parse_digits(10) else return -1
+  if after == "s" { return count }
+  if after == "min" { return count * 60 }
+  rest = after.strip_prefix("min ") else return -1
+  (digits, some(unit)) = rest.cut(' ') else return -1
+  seconds = digits.parse_digits(10) else return -1
+  if unit == "s" { count * 60 + seconds } else { -1 }
+}
+
 pub fn duration(seconds: Int) -> Text {
+  claim if seconds >= 0 { seconds_in(result) == seconds }
+
   (minutes, rest) = (seconds / 60, seconds % 60)
   if minutes == 0 { return "{rest} s" }
   if rest == 0 { "{minutes} min" } else { "{minutes} min {rest} s" }
