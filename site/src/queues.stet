@@ -279,10 +279,6 @@ pub proof fn overload_hides_no_blocked_junction(cycle: Cycle, end: End, count: S
 
     // Those fit in a surge, and so would any fewer.
     prove fit_in_surge(job, fitting, junction)
-    if count < fitting {
-      mul_monotonic(count + 1, fitting, job.spacing() * (100 + job.surge_percent))
-    }
-
     prove fitting <= count
 
     // Fewer vehicles have had less time to catch up.
