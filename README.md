@@ -23,15 +23,36 @@ The brief leaves these open, and the owner has settled them. These must always h
   the surge allowance on top.
 - Flaggers who follow the card never have opposing vehicles in the lane together, even after a turn
   is held.
+- An hour is in a window exactly when it has a count, and works when that's typed in alone.
+- A shift's longest closure works in every one of its hours, and no longer whole length does.
+- An hour that starts or ends with a queue left over never has a waiting time.
 
 The rest say what the page does.
 
 - **The turns have no time to spare,** so the card says what to do about a queue that's left. Within
   capacity, the flagger tells the other, and holds SLOW until it has gone, but never past the longest
-  turn. Every later time moves back by as much, and both ends show STOP for the lane's whole time to
+  turn. Every later time comes later by as much, and both ends show STOP for the lane's whole time to
   empty, counted from when the paddle really turns. The other flagger may not see that paddle, so the
   card says to tell them then too. The waits and queues count on each queue being cleared. Over
-  capacity, each turn ends on time, even with vehicles waiting.
+  capacity, each turn ends on time, even with vehicles waiting. Held turns get no allowance of their
+  own.
+- **A closure works** if it keeps up, both junctions are clear, and no end with traffic has a longest
+  wait above "Longest wait allowed", if that's given. The page names the first obstacle of capacity,
+  junction A, junction B, the wait at A and the wait at B. The verdict names both junctions if both
+  can be blocked. The limit never changes the turns.
+- **"Hourly counts" has a line for each hour:** the hour, as 7, 07, 7:00 or 07:00, and its counts from
+  A and B, with spaces or tabs between. Lines come in any order, and hours may be missing. The first
+  bad line or repeated hour is refused by its number, which counts blank lines too.
+- **A window is an unbroken run of hours that work,** each judged alone, and may cross midnight. The
+  longest is listed first, and then the earliest start. Midnight is written 0:00.
+- **A shift** may cross midnight, and equal hours mean all 24. It needs both hours, and a count for
+  each hour in it. Its longest closure is the least of its hours', in whole feet or meters, and is
+  set by the first hour that has it. If every length works, no hour sets it.
+- **Queues are left over only in the shift's table.** A shift starts with none. An hour that's over
+  capacity leaves each end's hourly growth to the next, which is planned with those vehicles added.
+  If that hour keeps up, it's "Clearing a queue", whatever its junctions and waits, and leaves none.
+  Once a sum passes 3,000, that hour and the rest are "Too much traffic to plan", with no times, and
+  no figure for what's left. Turns end on time in all of those hours, and are held in the others.
 - **Demand exceeds capacity** when no turns of 10 to 180 s keep up with both ends. The busier end
   then gets 180 s, and the other a share in proportion to its traffic.
 - **If either end is over capacity,** neither is given a waiting time or a queue length.
