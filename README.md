@@ -86,7 +86,7 @@ These hold within that model, for every job that can be entered. The files are i
   fill the cycle, each end shows SLOW for just its own turn, and then both show STOP for long enough
   to get a truck out, plus the margin. (card.stet, units.stet)
 - **Holding turns keeps opposing vehicles apart too,** whichever turns are held and for however long,
-  provided that both flaggers move their later times back by as much. That comes to the same as
+  provided that both flaggers let their later times come later by as much. That's the same as
   counting the card's time for STOP from when the paddle really turns. The card has that time and the
   job's longest turn just when the closure is within capacity. The words around them are only tested.
   (card.stet, units.stet)

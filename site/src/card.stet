@@ -71,7 +71,7 @@ pub fn hold(plan: Cycle) -> Hold? {
 }
 
 // When a turn starts and ends, for flaggers who go by what's written. Turns count from A's first,
-// and each is held for its `held_ms`, which moves every later time back by as much.
+// and each is held for its `held_ms`, so every later time comes later by as much.
 spec fn slow_ms(rows: [Step], held_ms: [Size], turn: Int) -> Int {
   written = turn / 2 * seconds_on(rows[3].finish) + seconds_on(rows[turn % 2 * 2].start)
   written * 1000 + held_ms[..turn].sum()
@@ -82,7 +82,7 @@ spec fn stop_ms(rows: [Step], held_ms: [Size], turn: Int) -> Int {
 }
 
 // The card gives two ways to tell when the next turn starts, and they agree. One is its time in the
-// table, moved back, and the other is to count from when the paddle really turns.
+// table, made later, and the other is to count from when the paddle really turns.
 pub proof fn holding_keeps_the_whole_stop(plan: Cycle, held_ms: [Size], turn: Int) {
   require 0 <= turn < held_ms.size
 

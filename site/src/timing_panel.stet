@@ -60,7 +60,7 @@ pub view FlaggerCard(plan: Cycle) {
         "turn, which lasts " <strong>{hold.longest_turn}</strong> "."
       </p>
       <p>
-        "Every later time on the card then moves back by as much. Tell the other flagger as you "
+        "Every later time on the card then comes later by as much. Tell the other flagger as you "
         "turn to STOP. "
         <strong>"Both ends still show STOP for the whole {hold.all_stop}, "</strong>
         "counted from when the paddle really turns."

@@ -15,7 +15,7 @@ fn holding(longest_turn: Str, all_stop: Str) -> List<Text> {
   [
     "If vehicles are still queued when your turn ends, tell the other flagger, and hold SLOW until "
       + "they have gone, but never past the longest turn, which lasts {longest_turn}.",
-    "Every later time on the card then moves back by as much. Tell the other flagger as you turn "
+    "Every later time on the card then comes later by as much. Tell the other flagger as you turn "
       + "to STOP. Both ends still show STOP for the whole {all_stop}, counted from when the paddle "
       + "really turns.",
     clock_warning,
