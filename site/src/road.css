@@ -1,9 +1,10 @@
 .road {
+  --verge: light-dark(#e3ebd8, #1d271c);
   display: block;
   width: 100%;
   height: 156px;
   border-radius: 0.4rem 0.4rem 0 0;
-  background: light-dark(#e3ebd8, #1d271c);
+  background: var(--verge);
 }
 
 .road svg { overflow: visible; }
@@ -22,5 +23,5 @@ text { text-anchor: middle; font-weight: 700; }
 .paddle.slow { fill: var(--slow); }
 .word { fill: #fff; font-size: 11px; }
 .slow + .word { fill: #111; }
-.letter { fill: var(--end); font-size: 20px; }
+.letter { fill: var(--end); stroke: var(--verge); stroke-width: 4; paint-order: stroke; font-size: 20px; }
 .name { fill: var(--foreground); font-size: 11px; }

@@ -12,6 +12,9 @@ const taper = 0.13
 
 const cone_count = 19
 
+// The percent of the picture that a flagger's letter needs beside them, on the narrowest phone.
+const letter_room = 20.0
+
 pub view Road(scene: Scene, time_ms: Int) {
   <svg
     class="road"
@@ -92,6 +95,9 @@ view Body(vehicle: Vehicle, end: End) {
 
 // Each flagger stands on the near side of the traffic that they stop.
 view Flagger(end: End, x: F64, shows: Str) {
+  // The letter goes behind its flagger, unless the edge of the picture is in the way.
+  live is_letter_on_left = if end == :a { x >= letter_room } else { x > 100.0 - letter_room }
+
   <svg x="{x}%" y={if end == :a { 129 } else { 27 }}>
     <path
       class="paddle"
@@ -99,7 +105,7 @@ view Flagger(end: End, x: F64, shows: Str) {
       d="M-8,-20 h16 l12,12 v16 l-12,12 h-16 l-12,-12 v-16 Z"
     />
     <text class="word" y="4">{shows}</text>
-    <text class="letter" x={if end == :a { -34 } else { 34 }} y="7">
+    <text class="letter" x={if @is_letter_on_left { -34 } else { 34 }} y="7">
       {end.letter}
     </text>
   </svg>

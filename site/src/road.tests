@@ -30,3 +30,19 @@ test "A's first vehicle waits in its own lane, and passes the works in the other
   front = number(tab, first, "x") + number(tab, first, "width")
   expect nearest((front - a) / (b - a) * 800.0) == 400
 }
+
+test "both letters stay in the picture, however long the other end's queue is" {
+  tab = open_tab("/")
+  tab.click("Pause")
+  (busy, quiet) = each(("A", "B"), ("B", "A"))
+  tab.type("Traffic from {busy}", "1400")
+  tab.type("Traffic from {quiet}", "20")
+  for width in [340, 1280] {
+    tab.resize(width, 800)
+    road = tab.bounding_box(css(".road"))
+    for end in End.all {
+      letter = tab.bounding_box(css(".road .end-{end.name} .letter"))
+      expect road.x <= letter.x and letter.x + letter.width <= road.x + road.width
+    }
+  }
+}
