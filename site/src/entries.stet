@@ -1,27 +1,28 @@
 // The figures that can be entered, and how what's typed for each becomes part of a job.
 import ./job {
   End, Gap, Job, Length, LongestTurn, Margin, Percent, ShortestTurn, Speed, StartUp, Volume,
-  kilometer, meter,
+  WaitLimit, kilometer, meter,
 }
 import ./units { Units, nearest_figures }
 
-pub type Kind = distance | speed | volume | percent | seconds | tenths
+pub type Kind = distance | speed | volume | percent | seconds | tenths | minutes
 
-pub table Field | label: Str            | kind: Kind {
-  length        | "Closure length"      | :distance
-  speed         | "Speed through it"    | :speed
-  trucks        | "Share of trucks"     | :percent
-  volume_a      | "Traffic from A"      | :volume
-  volume_b      | "Traffic from B"      | :volume
-  junction_a    | "Junction behind A"   | :distance
-  junction_b    | "Junction behind B"   | :distance
-  margin        | "Safety margin"       | :seconds
-  start_up      | "Start-up delay"      | :seconds
-  shortest_turn | "Shortest turn"       | :seconds
-  longest_turn  | "Longest turn"        | :seconds
-  car_gap       | "Car following gap"   | :tenths
-  truck_gap     | "Truck following gap" | :tenths
-  surge         | "Surge allowance"     | :percent
+pub table Field | label: Str             | kind: Kind {
+  length        | "Closure length"       | :distance
+  speed         | "Speed through it"     | :speed
+  trucks        | "Share of trucks"      | :percent
+  volume_a      | "Traffic from A"       | :volume
+  volume_b      | "Traffic from B"       | :volume
+  junction_a    | "Junction behind A"    | :distance
+  junction_b    | "Junction behind B"    | :distance
+  margin        | "Safety margin"        | :seconds
+  start_up      | "Start-up delay"       | :seconds
+  shortest_turn | "Shortest turn"        | :seconds
+  longest_turn  | "Longest turn"         | :seconds
+  car_gap       | "Car following gap"    | :tenths
+  truck_gap     | "Truck following gap"  | :tenths
+  surge         | "Surge allowance"      | :percent
+  wait_limit    | "Longest wait allowed" | :minutes
 }
 
 pub fn Field.volume(end: End) -> Field {
@@ -39,6 +40,7 @@ pub fn Field.unit_name(self, units: Units) -> Str {
     :volume => "veh/h"
     :percent => "%"
     :seconds | :tenths => "s"
+    :minutes => "min"
   }
 }
 
@@ -57,7 +59,7 @@ pub fn Field.unit(self, units: Units) -> Int {
     :distance => units.length
     :speed => units.speed
     :tenths => 10
-    :volume | :percent | :seconds => 1
+    :volume | :percent | :seconds | :minutes => 1
   }
 }
 
@@ -75,6 +77,7 @@ pub table advice(field: Field, units: Units) -> Str {
   :shortest_turn             | _       => "Enter 10 to 60 whole seconds."
   :longest_turn              | _       => "Enter 60 to 900 whole seconds."
   :car_gap or :truck_gap     | _       => "Enter 0.5 to 10 seconds, to a tenth."
+  :wait_limit                | _       => "Enter 1 to 60 whole minutes, or leave it blank."
 }
 
 pub fn Field.amount(self, job: Job) -> Int? {
@@ -93,6 +96,7 @@ pub fn Field.amount(self, job: Job) -> Int? {
     :car_gap => job.car_gap
     :truck_gap => job.truck_gap
     :surge => job.surge_percent
+    :wait_limit => try job.wait_limit
   }
 }
 
@@ -129,6 +133,7 @@ spec fn Field.range(self) -> (Int, Int) {
     :shortest_turn => (10, 60)
     :longest_turn => (60, 900)
     :car_gap | :truck_gap => (5, 100)
+    :wait_limit => (1, 60)
   }
 }
 
@@ -141,7 +146,7 @@ spec fn Field.takes(self, units: Units, text: [u8]) -> Bool {
 
 // The job with this field set to what was typed, or none if that isn't a figure that it can take.
 pub fn Field.entered(self, job: Job, units: Units, text: Str) -> Job? {
-  spec is_cleared = text.is_blank() and self is :junction_a | :junction_b
+  spec is_cleared = text.is_blank() and self is :junction_a | :junction_b | :wait_limit
   claim (result is not none) == (is_cleared or @takes(units, text))
 
   // This field holds exactly what was typed, and no other changes.
@@ -156,8 +161,14 @@ pub fn Field.entered(self, job: Job, units: Units, text: Str) -> Job? {
     every other: Field { other == self or other.amount(changed) == other.amount(job) }
   }
 
-  if text.is_blank() and self == :junction_a { return Job { ..job, junction_a: none } }
-  if text.is_blank() and self == :junction_b { return Job { ..job, junction_b: none } }
+  if text.is_blank() {
+    match self {
+      :junction_a => return Job { ..job, junction_a: none }
+      :junction_b => return Job { ..job, junction_b: none }
+      :wait_limit => return Job { ..job, wait_limit: none }
+      else => {}
+    }
+  }
 
   amount = try read_amount(text, @unit(units))
   match self {
@@ -175,6 +186,7 @@ pub fn Field.entered(self, job: Job, units: Units, text: Str) -> Job? {
     :car_gap => Job { ..job, car_gap: try Gap.of(amount) }
     :truck_gap => Job { ..job, truck_gap: try Gap.of(amount) }
     :surge => Job { ..job, surge_percent: try Percent.of(amount) }
+    :wait_limit => Job { ..job, wait_limit: try WaitLimit.of(amount) }
   }
 }
 

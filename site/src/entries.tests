@@ -28,6 +28,11 @@ test "a blank junction means that there's none" {
   expect Field.junction_b.entered(job, :us, "") == Job { junction_a: 50 * meter }
 }
 
+test "the limit on waiting is whole minutes, or blank" {
+  expect Field.wait_limit.entered(Job { wait_limit: 5 }, :us, "") == Job {}
+  expect Field.wait_limit.entered(Job {}, :us, each("0", "1.5", "61")) is none
+}
+
 test "each field takes the range that its advice gives, and changes nothing else" {
   (field, units) = (Field.all[each(0..Field.all.size)], each(Units.us, Units.metric))
   [_, low, _, high, ..] = advice(field, units).words().list() else panic("advice has a range")

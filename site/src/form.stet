@@ -28,6 +28,10 @@ pub view JobForm() {
       for end in End.all { <Entry field={Field.junction(end)} placeholder="None"/> }
       <small class="hint">"Measure back from the flagger. Leave it blank if there’s none."</small>
     </fieldset>
+    <fieldset>
+      <legend>"The permit"</legend>
+      <Entry field={:wait_limit} placeholder="None"/>
+    </fieldset>
     <details>
       <summary>"Assumptions"</summary>
       <fieldset aria-label="Assumed figures">

@@ -24,7 +24,8 @@ pub type Length = Int where min_length <= it <= max_length
 pub type Speed = Int where 5 * kilometer <= it <= 120 * kilometer
 pub type Volume = Int where 0 <= it <= 3000  // Vehicles an hour.
 pub type Percent = Int where 0 <= it <= 100
-pub type Gap = Int where 5 <= it <= 100  // Tenths of a second.
+pub type Gap = Int where 5 <= it <= 100       // Tenths of a second.
+pub type WaitLimit = Int where 1 <= it <= 60  // Minutes.
 
 // These are in seconds. Their ranges keep the start-up inside the shortest turn, and the shortest
 // turn inside the longest, whichever of them is changed.
@@ -63,6 +64,8 @@ pub data Job {
   truck_gap: Gap = 25,
   // How much longer than usual a queue may be, and still have to clear its junction.
   surge_percent: Percent = 50,
+  // The longest that the permit lets anyone wait.
+  wait_limit: WaitLimit? = none,
 }
 
 pub Job is Json

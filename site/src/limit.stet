@@ -1,12 +1,13 @@
-// Works backward, from the traffic and the junctions to the longest closure that they allow.
+// Works backward, from the traffic, the junctions and the limit on waiting to the longest closure
+// that they allow.
 import ./cycle { Cycle }
-import ./job { End, Job, Length, max_length, min_length, truck_space }
+import ./job { End, Job, Length, WaitLimit, max_length, min_length, truck_space }
 import ./queues
 import ./turns
 import ./units { Units }
 
 // Why a closure is too long.
-pub type Obstacle = capacity | junction(End)
+pub type Obstacle = capacity | junction(End) | wait(End)
 
 pub type Limit = nothing_fits(Obstacle) | up_to(Length, Obstacle) | anything_fits
 
@@ -41,17 +42,58 @@ spec fn has_room(cycle: Cycle, end: End) -> Bool {
   cycle.keeps_up() and queues.surge_reach(cycle, end) <= distance
 }
 
+fn waits_too_long(cycle: Cycle, end: End) -> Bool {
+  require cycle.keeps_up()
+  claim result == not is_within_limit(cycle, end)
+
+  minutes = cycle.job.wait_limit else return false
+  cycle.job.volume(end) > 0 and queues.held_seconds(cycle, end) > minutes * 60
+}
+
+// This goes by the longest wait that the page shows. Nobody waits at an end with no traffic.
+spec fn is_within_limit(cycle: Cycle, end: End) -> Bool {
+  minutes = cycle.job.wait_limit else return true
+  cycle.job.volume(end) == 0
+    or (queues.outlook(cycle, end) is :steady(queue) and queue.longest_wait <= minutes * 60)
+}
+
+spec fn meets(cycle: Cycle, kind: Obstacle) -> Bool {
+  match kind {
+    :capacity => not cycle.keeps_up()
+    :junction(end) => not has_room(cycle, end)
+    :wait(end) => not is_within_limit(cycle, end)
+  }
+}
+
 pub fn obstacle(cycle: Cycle) -> Obstacle? {
   claim (result == :capacity) == not cycle.keeps_up()
-  claim if result is some(:junction(end)) { not has_room(cycle, end) }
+  claim if result is some(named) { meets(cycle, named) }
   claim if result is none {
-    every end: End { has_room(cycle, end) }
+    every end: End { has_room(cycle, end) and is_within_limit(cycle, end) }
+  }
+
+  // It's the first of capacity, junction A, junction B, the wait at A and the wait at B.
+  claim if result is some(:junction(:b) | :wait(_)) { has_room(cycle, :a) }
+  claim if result is some(:wait(_)) { has_room(cycle, :b) }
+  claim if result == :wait(:b) { is_within_limit(cycle, :a) }
+
+  // Where a closure works, no driver is shown STOP for longer than the permit allows.
+  claim if result is none and cycle.job.wait_limit is some(minutes) {
+    every end: End {
+      cycle.job.volume(end) == 0 or cycle.seconds - cycle.turns.at(end) <= minutes * 60
+    }
   }
 
   if not cycle.keeps_up() { return :capacity }
   if blocks_junction(cycle, :a) { return :junction(:a) }
   if blocks_junction(cycle, :b) { return :junction(:b) }
+  if waits_too_long(cycle, :a) { return :wait(:a) }
+  if waits_too_long(cycle, :b) { return :wait(:b) }
   none
+}
+
+pub proof fn wait_limit_never_changes_turns(job: Job, wait_limit: WaitLimit?) {
+  claim Cycle(Job { ..job, wait_limit }).turns == Cycle(job).turns
 }
 
 pub fn cycle_at(job: Job, length: Length) -> Cycle { Cycle(Job { ..job, length }) }
@@ -147,6 +189,7 @@ pub proof fn lengthening_cures_nothing(job: Job, short: Length, long: Length, en
   spec longer = cycle_at(job, long)
   claim if not shorter.keeps_up() { not longer.keeps_up() }
   claim if not has_room(shorter, end) { not has_room(longer, end) }
+  claim if not is_within_limit(shorter, end) { not is_within_limit(longer, end) }
 
   if longer.keeps_up() {
     turns.quicker_clearing_keeps_up(longer.turns, shorter.job, longer.job)

@@ -47,3 +47,12 @@ test "a limit may fall between the last whole foot and the end of the range" {
 test "the length that's entered makes no difference" (job: Job, length: Length) {
   expect longest_closure(job) == longest_closure(Job { ..job, length })
 }
+
+test "a junction is named before a wait, and A before B" {
+  strict = Job { wait_limit: 1 }
+  expect obstacle(Cycle(Job { ..strict, volume_a: 2000 })) == :capacity
+  expect obstacle(Cycle(Job { ..strict, junction_b: 400 * foot })) == :junction(:b)
+  expect obstacle(Cycle(strict)) == :wait(:a)
+  expect obstacle(Cycle(Job { ..strict, volume_a: 0 })) == :wait(:b)
+  expect obstacle(Cycle(Job { ..strict, volume_a: 0, volume_b: 0 })) is none
+}

@@ -15,8 +15,8 @@ data Chart { width: Int, height: Int, capacity_limit: Int, samples: List<Sample>
 
 fn Chart.new(current: Job, longest: Limit) -> Chart {
   width = min(max(last_allowed(longest), current.length) * 3 / 2, max_length)
-  without_junctions = Job { ..current, junction_a: none, junction_b: none }
-  capacity_limit = min(last_allowed(limit.longest_closure(without_junctions)), width)
+  unrestricted = Job { ..current, junction_a: none, junction_b: none, wait_limit: none }
+  capacity_limit = min(last_allowed(limit.longest_closure(unrestricted)), width)
   samples = List.filled_by(sample_count + 1, i => {
     sample(current, min_length + (capacity_limit - min_length) * i / sample_count)
   })

@@ -7,7 +7,13 @@ import ./worksheet
 
 pub view LimitPanel(current: Job, longest: Limit, units: Units) {
   <section class="panel" id="limit">
-    <header><h2>"Longest closure"</h2><p>"Working backward from the junctions"</p></header>
+    <header>
+      <h2>"Longest closure"</h2>
+      <p>
+        "Working backward from the junctions"
+        if current.wait_limit is not none { " and the wait allowed" }
+      </p>
+    </header>
     <div class="answer">
       <strong>{headline(longest, units)}</strong>
       <p>{explanation(current, longest, units)}</p>
@@ -41,10 +47,13 @@ fn explanation(current: Job, longest: Limit, units: Units) -> Text {
   match longest {
     :up_to(_, :junction(end)) =>
       "Any longer, and a surge in the queue at {end.letter} would block its junction."
+    :up_to(_, :wait(end)) => "Any longer, and the wait at {end.letter} would be over the limit."
     :up_to(_, :capacity) if has_junction =>
       "Any longer, and demand would exceed capacity. Up to here, no queue blocks a junction."
     :up_to(_, :capacity) => "Any longer, and demand would exceed capacity. Enter a junction to keep the queue clear of it."
     :nothing_fits(:junction(end)) => "Even at {shortest}, a surge in the queue at {end.letter} would block its junction. Try a quieter hour."
+    :nothing_fits(:wait(end)) =>
+      "Even at {shortest}, the wait at {end.letter} would be over the limit. Try a quieter hour."
     :nothing_fits(:capacity) =>
       "Even at {shortest}, demand would exceed capacity. Try a quieter hour."
     :anything_fits => "Every length that this page can plan will work."

@@ -122,3 +122,40 @@ test "the chart shades the lengths that are over capacity" {
   entered_x = pieces(tab, ".chart .entered")[0][0].x
   expect nearest(number(tab, css(".chart .overloaded"), "x") / entered_x * 6000.0) == 5132
 }
+
+test "a limit on waiting shortens the longest closure" {
+  tab = open_tab("/")
+  tab.type("Longest wait allowed", "2")
+  expect answer(tab) == ["988 ft", "Any longer, and the wait at B would be over the limit."]
+  tab.type("Longest wait allowed", "1")
+  expect answer(tab) == ["291 ft", "Any longer, and the wait at B would be over the limit."]
+
+  tab.type("Junction behind A", "")
+  tab.type("Traffic from A", "700")
+  tab.type("Traffic from B", "500")
+  expect answer(tab)
+    == ["None", "Even at 33 ft, the wait at A would be over the limit. Try a quieter hour."]
+}
+
+test "only an end with traffic has a wait to limit" {
+  tab = open_tab("/")
+  tab.type("Junction behind A", "")
+  tab.type("Longest wait allowed", "2")
+  tab.type("Traffic from A", "600")
+  tab.type("Traffic from B", "0")
+  expect answer(tab) == ["1,685 ft", "Any longer, and the wait at A would be over the limit."]
+
+  tab.type("Traffic from A", "100")
+  tab.type("Traffic from B", "100")
+  tab.type("Longest wait allowed", "5")
+  expect answer(tab)[0] == "4,691 ft"
+}
+
+test "the chart follows the limit on waiting, and doesn't take it for capacity" {
+  tab = open_tab("/")
+  tab.type("Longest wait allowed", "2")
+  tab.type("Closure length", "6000")
+  entered_x = pieces(tab, ".chart .entered")[0][0].x
+  expect nearest(number(tab, css(".chart .fits"), "width") / entered_x * 6000.0) == 988
+  expect nearest(number(tab, css(".chart .overloaded"), "x") / entered_x * 6000.0) == 5132
+}

@@ -16,12 +16,18 @@ pub view Verdict(plan: Cycle, children: view()) {
         none => {
           <strong>"This closure keeps up. "</strong>
           "Both queues empty at every turn."
+          if plan.job.wait_limit is some(minutes) { " Nobody waits over {minutes} min." }
         }
         some(:junction(_)) => {
           blocked = End.all.filter(end => limit.blocks_junction(plan, end)).map(end => end.letter)
           <strong>
             "The queue can block the junction behind {blocked.join(" and behind ")}. "
           </strong>
+          "Both queues still empty at every turn."
+        }
+        some(:wait(end)) => {
+          wait = duration(queues.held_seconds(plan, end))
+          <strong>"The wait at {end.letter} is over the limit, at {wait}. "</strong>
           "Both queues still empty at every turn."
         }
         some(:capacity) => {

@@ -140,3 +140,29 @@ test "there's no verdict while a field is wrong" {
   tab.type("Traffic from A", "9000")
   expect not tab.is_visible("This closure keeps up.")
 }
+
+test "the verdict names the first wait that's over the limit, and the turns don't change" {
+  tab = open_tab("/")
+  tab.type("Longest wait allowed", "2")
+  expect tab.texts(css(".verdict p"))
+    == ["This closure keeps up. Both queues empty at every turn. Nobody waits over 2 min."]
+  expect tab.texts(css(".phases dd")) == ["41 s", "29 s", "30 s", "29 s"]
+
+  tab.type("Longest wait allowed", "1")
+  expect tab.texts(css(".verdict.bad strong"))
+    == ["The wait at A is over the limit, at 1 min 31 s."]
+  expect tab.texts(css(".phases dd")) == ["41 s", "29 s", "30 s", "29 s"]
+
+  tab.type("Longest wait allowed", "")
+  expect tab.texts(css(".verdict p")) == ["This closure keeps up. Both queues empty at every turn."]
+}
+
+test "a wait may be just at the limit" {
+  tab = open_tab("/")
+  tab.type("Junction behind A", "")
+  tab.type("Longest wait allowed", "2")
+  tab.type("Traffic from A", "528")
+  expect tab.texts(css("#queue-b dd"))[1] == "2 min" and tab.is_visible("This closure keeps up.")
+  tab.type("Traffic from A", "529")
+  expect tab.texts(css(".verdict strong")) == ["The wait at B is over the limit, at 2 min 1 s."]
+}

@@ -42,7 +42,7 @@ pub fn outlook(cycle: Cycle, end: End) -> Outlook {
 // The seconds of each cycle in which vehicles pass this end's flagger.
 pub fn moving_seconds(cycle: Cycle, end: End) -> Int { cycle.turns.at(end) - cycle.job.start_up }
 
-fn held_seconds(cycle: Cycle, end: End) -> Int {
+pub fn held_seconds(cycle: Cycle, end: End) -> Int {
   // An end is held from when it's shown STOP until the first driver of its next turn moves off.
   claim cycle.closes(end) + result == cycle.seconds + cycle.opens(end) + cycle.job.start_up
   claim 0 < result < cycle.seconds
