@@ -16,8 +16,8 @@ view Page() {
     <main class="worksheet">
       <JobForm/>
       <div class="answers">
-        if worksheet.mistakes.first() is some(field) {
-          <p class="panel unfinished" role="status">"Check “{field.label}” to see the plan."</p>
+        if worksheet.refused_labels.first() is some(label) {
+          <p class="panel unfinished" role="status">"Check “{label}” to see the plan."</p>
         }
         <Results/>
       </div>

@@ -1,4 +1,5 @@
 // The fields in which a job is entered.
+import ./counts
 import ./entries { Field, advice }
 import ./job { End }
 import ./units { Units }
@@ -31,6 +32,10 @@ pub view JobForm() {
     <fieldset>
       <legend>"The permit"</legend>
       <Entry field={:wait_limit} placeholder="None"/>
+    </fieldset>
+    <fieldset>
+      <legend>"The day"</legend>
+      <CountsEntry/>
     </fieldset>
     <details>
       <summary>"Assumptions"</summary>
@@ -65,6 +70,30 @@ view Entry(field: Field, placeholder: Str = "") {
     if @is_wrong {
       <small id="advice-{field.name}" class="danger">{advice(field, worksheet.shown_units)}</small>
     }
+  </div>
+}
+
+view CountsEntry() {
+  <div class="entry counts">
+    <label>
+      {counts.label}
+      <textarea
+        wrap="off"
+        spellcheck="false"
+        placeholder="7:00  560  380"
+        aria-label={counts.label}
+        aria-invalid={worksheet.counts_refusal is not none}
+        aria-describedby="advice-counts hint-counts"
+        value={worksheet.counts_text}
+        on.input={worksheet.enter_counts(value)}
+      ></textarea>
+    </label>
+    if worksheet.counts_refusal is some(refusal) {
+      <small id="advice-counts" class="danger">{refusal.advice()}</small>
+    }
+    <small id="hint-counts" class="hint">
+      "Paste a line for each hour: the hour, then the counts from A and B."
+    </small>
   </div>
 }
 

@@ -23,6 +23,7 @@ pub type Length = Int where min_length <= it <= max_length
 // The distance covered in an hour.
 pub type Speed = Int where 5 * kilometer <= it <= 120 * kilometer
 pub type Volume = Int where 0 <= it <= 3000  // Vehicles an hour.
+pub type Hour = Int where 0 <= it <= 23
 pub type Percent = Int where 0 <= it <= 100
 pub type Gap = Int where 5 <= it <= 100       // Tenths of a second.
 pub type WaitLimit = Int where 1 <= it <= 60  // Minutes.

@@ -1,9 +1,11 @@
 // A job as it's kept in the page's address.
 import json { Json }
+import ./day { Day }
 import ./job { Job }
 import ./units { Units }
 
-pub data Link { job: Job, units: Units }
+// A none isn't written, so a link from before there were days or limits is still exact.
+pub data Link { job: Job, units: Units, day: Day? = none }
 Link is Json
 
 pub fn Link.text(self) -> Text {

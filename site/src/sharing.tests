@@ -1,6 +1,7 @@
 import random
 import test_tabs { BrowserTab, css, open_tab, wait }
 import ./entries { Field }
+import ./samples { open_with_counts, sample_day }
 import ./units { Units }
 
 with test_tabs
@@ -69,6 +70,58 @@ test "a reload gives no plan for the first digits of a refused figure" {
   wait(1s)
   tab.reload()
   expect tab.is_visible("This closure keeps up.")
+}
+
+test "a day's counts outlast a reload, and so does clearing them" {
+  tab = open_with_counts("22 90 110\n07:00 1500 380")
+  wait(1s)
+  tab.reload()
+  expect tab.value("Hourly counts") == "7:00\t1,500\t380\n22:00\t90\t110"
+
+  tab.type("Hourly counts", "")
+  wait(1s)
+  tab.reload()
+  expect tab.value("Hourly counts") == "" and tab.is_visible("This closure keeps up.")
+}
+
+const bad_line_13 =
+  "Line 13 needs an hour from 0 to 23, and two counts of 0 to 3,000 whole vehicles."
+
+test "a refused line of counts hides the plan until it's mended, even after a reload" {
+  set_time_limit(120s)
+  (line, advice) = each(
+    ("24 10 10", bad_line_13),
+    ("14:30 10 10", bad_line_13),
+    ("14 3001 10", bad_line_13),
+    ("14 10", bad_line_13),
+    ("#14 &job=10% +10", bad_line_13),
+    ("7 1 1", "Line 13 repeats 7:00."),
+  )
+  tab = open_with_counts(sample_day)
+  tab.type("Hourly counts", "{sample_day}\n{line}")
+  for is_reloaded in [false, true] {
+    if is_reloaded {
+      wait(1s)
+      tab.reload()
+    }
+
+    expect tab.is_visible(advice) and tab.is_visible("Check “Hourly counts” to see the plan.")
+    expect not tab.is_visible("This closure keeps up.")
+    expect tab.is_disabled("Copy link") and tab.is_disabled("Print")
+  }
+
+  expect tab.value("Hourly counts") == "{sample_day}\n{line}"
+  tab.type("Hourly counts", sample_day)
+  wait(1s)
+  tab.reload()
+  expect tab.is_visible("This closure keeps up.")
+}
+
+test "a refused paste that's too long for the address is still refused after a reload" {
+  tab = open_with_counts("7:15 10 10\n".repeat(96))
+  wait(1s)
+  tab.reload()
+  expect tab.value("Hourly counts") == "?" and not tab.is_visible("This closure keeps up.")
 }
 
 table Typing | text: Str {

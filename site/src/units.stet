@@ -1,6 +1,6 @@
 // How distances and times are written.
 import json { Json }
-import ./job { foot, kilometer, meter, mile }
+import ./job { Hour, foot, kilometer, meter, mile }
 
 pub table Units | label: Str | length: Int | length_name: Str | speed: Int | speed_name: Str {
   us            | "Feet"     | foot        | "ft"             | mile       | "mph"
@@ -73,6 +73,8 @@ pub fn duration(seconds: Int) -> Text {
   if minutes == 0 { return "{rest} s" }
   if rest == 0 { "{minutes} min" } else { "{minutes} min {rest} s" }
 }
+
+pub fn time_of_day(hour: Hour) -> Text { "{hour}:00" }
 
 expect Units.metric.exactly(800 * foot) == "243.84 m"
 expect Units.us.exactly(500 * meter) == "1,640.42 ft"

@@ -1,6 +1,8 @@
 // What the person has entered, and the plan that follows from it.
 import router
+import ./counts { Refusal, read_day }
 import ./cycle { Cycle }
+import ./day { Day }
 import ./entries { Field }
 import ./job { Job, Length, foot }
 import ./limit
@@ -11,15 +13,21 @@ const example = Link { job: Job { junction_a: 1000 * foot }, units: :us }
 
 // The last figure that could be read from each field.
 pub var current = linked().job
+pub var current_day = linked().day else Day {}
 pub var shown_units = linked().units
 
 // A field that has been typed in keeps its text, even if that's half finished. The address only
 // says which fields were refused, since their text could be of any length.
 var typed: Map<Field, Text> = Map.of(linked_mistakes(), field => (field, "?"))
+var typed_counts: Text? = linked_refused_counts()
 
 // The job has every figure that stands typed in a field, unless that figure is refused.
 tested claim every field, text in @typed {
   (field.entered(@current, @shown_units, text) else @current) == @current
+}
+
+tested claim if @typed_counts is some(text) and read_day(text) is :accepted(found) {
+  found == @current_day
 }
 
 pub live plan = Cycle(@current)
@@ -29,7 +37,13 @@ pub live mistakes = Field.all.filter(
   field => @typed.get(field) is some(text) and not field.accepts(@shown_units, text)
 )
 
-pub live has_mistakes = not @mistakes.is_empty()
+pub live counts_text = @typed_counts else counts.written(@current_day)
+pub live counts_refusal: Refusal? = if read_day(@counts_text) is :refused(why) { why } else { none }
+
+pub live refused_labels: List<Text> = @mistakes.map(field => field.label)
+  + if @counts_refusal is none { [] } else { [counts.label] }
+
+pub live has_mistakes = not @refused_labels.is_empty()
 
 // What the page's address stands for.
 pub fn linked() -> Link {
@@ -41,6 +55,11 @@ pub fn linked_mistakes() -> List<Field> {
   Field.all.filter(field => names.split(',').list().has(field.name))
 }
 
+pub fn linked_refused_counts() -> Text? {
+  text = try router.query("counts")
+  if read_day(text) is :refused(_) { text } else { none }
+}
+
 pub fn text_of(field: Field) -> Text {
   @typed.get(field) else field.written(@current, @shown_units)
 }
@@ -48,6 +67,11 @@ pub fn text_of(field: Field) -> Text {
 pub fn enter(field: Field, text: Str) {
   @typed[field] = text
   if field.entered(@current, @shown_units, text) is some(changed) { @current = changed }
+}
+
+pub fn enter_counts(text: Str) {
+  @typed_counts = text
+  if read_day(text) is :accepted(found) { @current_day = found }
 }
 
 pub fn set_length(length: Length) {

@@ -1,0 +1,75 @@
+// Reads and writes the text of "Hourly counts".
+import ./day { Count, Day }
+import ./entries { Field }
+import ./job { Hour, Job }
+import ./units { time_of_day }
+
+pub const label = "Hourly counts"
+
+// Lines are numbered from 1, blank ones too.
+pub type Refusal = bad(line_number: Int) | repeated(line_number: Int, hour: Hour)
+
+pub type Reading = accepted(Day) | refused(Refusal)
+
+data Line { hour: Hour, count: Count }
+
+pub fn read_day(text: Str) -> Reading {
+  // No line is dropped, and no count is made up.
+  claim if result is :accepted(found) {
+    every line in text.lines() {
+      line.is_blank() or (read_line(line) is some(it) and found.counts[it.hour] == it.count)
+    }
+  }
+
+  claim if result is :accepted(found) {
+    every hour: Hour {
+      if found.counts[hour] is some(count) {
+        any line in text.lines() { read_line(line) == Line { hour, count } }
+      }
+    }
+  }
+
+  var found = Day {}
+  for index, line in text.lines() {
+    if line.is_blank() { continue }
+    given = read_line(line) else return :refused(:bad(index + 1))
+    if found.counts[given.hour] is not none { return :refused(:repeated(index + 1, given.hour)) }
+    found.counts[given.hour] = given.count
+  }
+
+  :accepted(found)
+}
+
+fn read_line(line: Str) -> Line? {
+  [hour, a, b] = line.words().list() else return none
+  count = Count {
+    a: (try Field.volume_a.entered(Job {}, :us, a)).volume_a,
+    b: (try Field.volume_b.entered(Job {}, :us, b)).volume_b,
+  }
+
+  Line { hour: try read_hour(hour), count }
+}
+
+fn read_hour(word: Str) -> Hour? {
+  digits = word.strip_suffix(":00") else word
+  if digits.size > 2 { return none }
+  Hour.of(try digits.parse_digits(10))
+}
+
+pub fn written(day: Day) -> Text {
+  var lines = List<Text>()
+  for hour in 0..24 {
+    count = day.counts[hour] else continue
+    lines.push("{time_of_day(hour)}\t{count.a.with_commas()}\t{count.b.with_commas()}")
+  }
+
+  lines.join("\n")
+}
+
+pub fn Refusal.advice(self) -> Text {
+  match self {
+    :bad(line_number) =>
+      "Line {line_number} needs an hour from 0 to 23, and two counts of 0 to 3,000 whole vehicles."
+    :repeated(line_number, hour) => "Line {line_number} repeats {time_of_day(hour)}."
+  }
+}
