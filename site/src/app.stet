@@ -1,5 +1,6 @@
 import icons { Icon }
 import widgets/toasts
+import ./day_panel { DayPanel }
 import ./form { JobForm, UnitSwitch }
 import ./limit_panel { LimitPanel, headline }
 import ./method { Method, PrintedFigures }
@@ -60,6 +61,7 @@ view Results() {
     <LimitPanel current={worksheet.current} longest={worksheet.longest} units={@units}/>
     <WhatIf current={worksheet.current} units={@units}/>
     <FlaggerCard plan={@plan}/>
+    <DayPanel current={worksheet.current} day={worksheet.current_day}/>
     <Method current={worksheet.current} units={@units}/>
   </div>
 }

@@ -2,7 +2,7 @@
 import router
 import ./counts { Refusal, read_day }
 import ./cycle { Cycle }
-import ./day { Day }
+import ./day { Count, Day }
 import ./entries { Field }
 import ./job { Job, Length, foot }
 import ./limit
@@ -72,6 +72,11 @@ pub fn enter(field: Field, text: Str) {
 pub fn enter_counts(text: Str) {
   @typed_counts = text
   if read_day(text) is :accepted(found) { @current_day = found }
+}
+
+pub fn set_traffic(count: Count) {
+  @current = count.entered(@current)
+  @typed.retain((field, _) => field.kind != :volume)
 }
 
 pub fn set_length(length: Length) {
