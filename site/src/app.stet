@@ -6,6 +6,7 @@ import ./limit_panel { LimitPanel, headline }
 import ./method { Method, PrintedFigures }
 import ./queue_panel { Queues, Verdict }
 import ./sharing { CopyLink }
+import ./shift_panel { ShiftPanel }
 import ./timing_panel { CycleBar, FlaggerCard }
 import ./traffic_panel { TrafficPanel }
 import ./what_if { WhatIf }
@@ -62,6 +63,7 @@ view Results() {
     <WhatIf current={worksheet.current} units={@units}/>
     <FlaggerCard plan={@plan}/>
     <DayPanel current={worksheet.current} day={worksheet.current_day}/>
+    <ShiftPanel current={worksheet.current} day={worksheet.current_day} units={@units}/>
     <Method current={worksheet.current} units={@units}/>
   </div>
 }

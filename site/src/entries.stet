@@ -1,11 +1,11 @@
 // The figures that can be entered, and how what's typed for each becomes part of a job.
 import ./job {
-  End, Gap, Job, Length, LongestTurn, Margin, Percent, ShortestTurn, Speed, StartUp, Volume,
+  End, Gap, Hour, Job, Length, LongestTurn, Margin, Percent, ShortestTurn, Speed, StartUp, Volume,
   WaitLimit, kilometer, meter,
 }
 import ./units { Units, nearest_figures }
 
-pub type Kind = distance | speed | volume | percent | seconds | tenths | minutes
+pub type Kind = distance | speed | volume | percent | seconds | tenths | minutes | hour
 
 pub table Field | label: Str             | kind: Kind {
   length        | "Closure length"       | :distance
@@ -23,6 +23,8 @@ pub table Field | label: Str             | kind: Kind {
   truck_gap     | "Truck following gap"  | :tenths
   surge         | "Surge allowance"      | :percent
   wait_limit    | "Longest wait allowed" | :minutes
+  shift_start   | "Shift starts"         | :hour
+  shift_end     | "Shift ends"           | :hour
 }
 
 pub fn Field.volume(end: End) -> Field {
@@ -41,6 +43,7 @@ pub fn Field.unit_name(self, units: Units) -> Str {
     :percent => "%"
     :seconds | :tenths => "s"
     :minutes => "min"
+    :hour => ":00"
   }
 }
 
@@ -59,7 +62,7 @@ pub fn Field.unit(self, units: Units) -> Int {
     :distance => units.length
     :speed => units.speed
     :tenths => 10
-    :volume | :percent | :seconds | :minutes => 1
+    :volume | :percent | :seconds | :minutes | :hour => 1
   }
 }
 
@@ -78,6 +81,7 @@ pub table advice(field: Field, units: Units) -> Str {
   :longest_turn              | _       => "Enter 60 to 900 whole seconds."
   :car_gap or :truck_gap     | _       => "Enter 0.5 to 10 seconds, to a tenth."
   :wait_limit                | _       => "Enter 1 to 60 whole minutes, or leave it blank."
+  :shift_start or :shift_end | _       => "Enter 0 to 23 in whole hours, or leave it blank."
 }
 
 pub fn Field.amount(self, job: Job) -> Int? {
@@ -97,6 +101,8 @@ pub fn Field.amount(self, job: Job) -> Int? {
     :truck_gap => job.truck_gap
     :surge => job.surge_percent
     :wait_limit => try job.wait_limit
+    :shift_start => try job.shift_start
+    :shift_end => try job.shift_end
   }
 }
 
@@ -134,6 +140,7 @@ spec fn Field.range(self) -> (Int, Int) {
     :longest_turn => (60, 900)
     :car_gap | :truck_gap => (5, 100)
     :wait_limit => (1, 60)
+    :shift_start | :shift_end => (0, 23)
   }
 }
 
@@ -146,7 +153,8 @@ spec fn Field.takes(self, units: Units, text: [u8]) -> Bool {
 
 // The job with this field set to what was typed, or none if that isn't a figure that it can take.
 pub fn Field.entered(self, job: Job, units: Units, text: Str) -> Job? {
-  spec is_cleared = text.is_blank() and self is :junction_a | :junction_b | :wait_limit
+  spec is_cleared =
+    text.is_blank() and self is :junction_a | :junction_b | :wait_limit | :shift_start | :shift_end
   claim (result is not none) == (is_cleared or @takes(units, text))
 
   // This field holds exactly what was typed, and no other changes.
@@ -166,6 +174,8 @@ pub fn Field.entered(self, job: Job, units: Units, text: Str) -> Job? {
       :junction_a => return Job { ..job, junction_a: none }
       :junction_b => return Job { ..job, junction_b: none }
       :wait_limit => return Job { ..job, wait_limit: none }
+      :shift_start => return Job { ..job, shift_start: none }
+      :shift_end => return Job { ..job, shift_end: none }
       else => {}
     }
   }
@@ -187,6 +197,8 @@ pub fn Field.entered(self, job: Job, units: Units, text: Str) -> Job? {
     :truck_gap => Job { ..job, truck_gap: try Gap.of(amount) }
     :surge => Job { ..job, surge_percent: try Percent.of(amount) }
     :wait_limit => Job { ..job, wait_limit: try WaitLimit.of(amount) }
+    :shift_start => Job { ..job, shift_start: try Hour.of(amount) }
+    :shift_end => Job { ..job, shift_end: try Hour.of(amount) }
   }
 }
 

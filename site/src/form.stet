@@ -36,6 +36,12 @@ pub view JobForm() {
     <fieldset>
       <legend>"The day"</legend>
       <CountsEntry/>
+      <Entry field={:shift_start} placeholder="None"/>
+      <Entry field={:shift_end} placeholder="None"/>
+      <small class="hint">
+        "A shift may cross midnight, and equal hours mean all 24. "
+        if not worksheet.current_day.is_empty() { <a href="#day">"See the day and the shift"</a> }
+      </small>
     </fieldset>
     <details>
       <summary>"Assumptions"</summary>

@@ -67,6 +67,9 @@ pub data Job {
   surge_percent: Percent = 50,
   // The longest that the permit lets anyone wait.
   wait_limit: WaitLimit? = none,
+  // The hours at which the lane closes, and opens again.
+  shift_start: Hour? = none,
+  shift_end: Hour? = none,
 }
 
 pub Job is Json

@@ -19,6 +19,14 @@ pub fn Limit.allows(self, length: Length) -> Bool {
   }
 }
 
+pub fn Limit.last_allowed(self) -> Int {
+  match self {
+    :nothing_fits(_) => 0
+    :up_to(length, _) => length
+    :anything_fits => max_length
+  }
+}
+
 pub fn blocks_junction(cycle: Cycle, end: End) -> Bool {
   require cycle.keeps_up()
   claim result == not has_room(cycle, end)

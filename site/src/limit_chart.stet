@@ -14,9 +14,9 @@ data Sample { length: Length, reach_a: Int, reach_b: Int }
 data Chart { width: Int, height: Int, capacity_limit: Int, samples: List<Sample> }
 
 fn Chart.new(current: Job, longest: Limit) -> Chart {
-  width = min(max(last_allowed(longest), current.length) * 3 / 2, max_length)
+  width = min(max(longest.last_allowed(), current.length) * 3 / 2, max_length)
   unrestricted = Job { ..current, junction_a: none, junction_b: none, wait_limit: none }
-  capacity_limit = min(last_allowed(limit.longest_closure(unrestricted)), width)
+  capacity_limit = min(limit.longest_closure(unrestricted).last_allowed(), width)
   samples = List.filled_by(sample_count + 1, i => {
     sample(current, min_length + (capacity_limit - min_length) * i / sample_count)
   })
@@ -30,14 +30,6 @@ fn Chart.new(current: Job, longest: Limit) -> Chart {
 fn sample(current: Job, length: Length) -> Sample {
   plan = limit.cycle_at(current, length)
   Sample { length, reach_a: queues.surge_reach(plan, :a), reach_b: queues.surge_reach(plan, :b) }
-}
-
-fn last_allowed(longest: Limit) -> Int {
-  match longest {
-    :nothing_fits(_) => 0
-    :up_to(length, _) => length
-    :anything_fits => max_length
-  }
 }
 
 fn Chart.x(self, length: Int) -> F64 { percent(length, @width) }
@@ -66,7 +58,7 @@ pub view LimitChart(current: Job, longest: Limit, units: Units) {
         role="img"
         aria-label="A chart of each end’s queue against the closure’s length."
       >
-        <rect class="fits" width={@chart.x(last_allowed(longest))} height="100"/>
+        <rect class="fits" width={@chart.x(longest.last_allowed())} height="100"/>
         <rect class="overloaded" x={@chart.x(@chart.capacity_limit)} width="100" height="100"/>
         <path class="entered" d="M{@chart.x(current.length)},0 V100"/>
         for end in End.all {
@@ -98,7 +90,7 @@ pub view LimitChart(current: Job, longest: Limit, units: Units) {
       }
     }
     <li class="key-entered">"Your closure"</li>
-    if last_allowed(longest) > 0 { <li class="key-fits">"Lengths that work"</li> }
+    if longest.last_allowed() > 0 { <li class="key-fits">"Lengths that work"</li> }
     if @chart.capacity_limit < @chart.width { <li class="key-overloaded">"Over capacity"</li> }
   </ul>
 }

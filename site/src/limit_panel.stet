@@ -41,7 +41,7 @@ pub fn headline(longest: Limit, units: Units) -> Text {
   }
 }
 
-fn explanation(current: Job, longest: Limit, units: Units) -> Text {
+pub fn explanation(current: Job, longest: Limit, units: Units) -> Text {
   has_junction = End.all.any(end => current.junction(end) is not none)
   shortest = units.rounded_up(min_length)
   match longest {

@@ -53,7 +53,8 @@ pub view PrintedFigures(current: Job, units: Units) {
         <div>
           <dt>{field.label}</dt>
           <dd>
-            if text.is_empty() { "None" } else { "{text} {field.unit_name(units)}" }
+            gap = if field.kind == :hour { "" } else { " " }
+            if text.is_empty() { "None" } else { "{text}{gap}{field.unit_name(units)}" }
           </dd>
         </div>
       }

@@ -23,3 +23,10 @@ pub fn open_with_counts(text: Str) -> BrowserTab {
   tab.paste("Hourly counts", text)
   tab
 }
+
+pub fn open_with_shift(text: Str, start: Int, end: Int) -> BrowserTab {
+  tab = open_with_counts(text)
+  tab.type("Shift starts", "{start}")
+  tab.type("Shift ends", "{end}")
+  tab
+}

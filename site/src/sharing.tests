@@ -1,7 +1,7 @@
 import random
 import test_tabs { BrowserTab, css, open_tab, wait }
 import ./entries { Field }
-import ./samples { open_with_counts, sample_day }
+import ./samples { open_with_counts, open_with_shift, sample_day }
 import ./units { Units }
 
 with test_tabs
@@ -83,6 +83,35 @@ test "a day's counts outlast a reload, and so does clearing them" {
   tab.reload()
   expect tab.value("Hourly counts") == "" and tab.is_visible("This closure keeps up.")
 }
+
+test "a link has the day, the shift and the limit" {
+  tab = open_with_shift(sample_day, 10, 14)
+  tab.type("Longest wait allowed", "2")
+  tab.click("Copy link")
+  copied = tab.copied() else panic("nothing was copied")
+
+  other = open_tab("/?" + (copied.cut('?').1 else ""), browser: "phone")
+  expect day_fields[1..].map(label => other.value(label)) == ["10", "14", "2"]
+  expect other.texts(css(".hours li")) == tab.texts(css(".hours li"))
+  expect other.value("Hourly counts").lines().size == 12 and other.is_visible("878 ft")
+}
+
+test "a link from before there were days opens as it did, with the new fields blank" {
+  tab = open_tab(
+    `/?job={"job":{"length":243840000,"speed":40233600000,"truck_percent":10,"volume_a":600,`
+      + `"volume_b":300,"junction_a":304800000,"margin":5,"start_up":3,"shortest_turn":10,`
+      + `"longest_turn":180,"car_gap":16,"truck_gap":25,"surge_percent":50},"units":"us"}`
+  )
+  expect day_fields.all(label => tab.value(label) == "")
+  expect tab.texts(css(".phases dd")) == ["75 s", "29 s", "39 s", "29 s"]
+}
+
+const day_fields: List<Text> = [
+  "Hourly counts",
+  "Shift starts",
+  "Shift ends",
+  "Longest wait allowed",
+]
 
 const bad_line_13 =
   "Line 13 needs an hour from 0 to 23, and two counts of 0 to 3,000 whole vehicles."

@@ -1,0 +1,88 @@
+// Whether the shift works, and its longest closure.
+import ./counts
+import ./day { Day }
+import ./day_panel { period_name }
+import ./entries { Field }
+import ./job { Job }
+import ./limit { Obstacle }
+import ./limit_panel { explanation, headline }
+import ./shift { Shift }
+import ./units { Units, time_of_day }
+import ./worksheet
+
+const hour_fields: List<Field> = [:shift_start, :shift_end]
+
+pub view ShiftPanel(current: Job, day: Day, units: Units) {
+  live blank = hour_fields.filter(field => field.amount(current) is none)
+
+  <section class="panel" class.screen-only={@blank == hour_fields} id="shift">
+    <header>
+      <h2>"The shift"</h2>
+      if shift.period(current) is some(period) { <p>{period_name(period)}</p> }
+    </header>
+    match shift.draft(current, day) {
+      :needs_hours => {
+        labels = @blank.map(field => field.label) + if day.is_empty() { [counts.label] } else { [] }
+        <p class="note missing">
+          "Enter {listed(labels.map(label => "“{label}”"))} to plan a shift."
+        </p>
+      }
+      :needs_counts(hours) => <p class="missing">
+        "{listed(hours.map(time_of_day))} {if hours.size == 1 { "has" } else { "have" }} no count."
+      </p>
+      :ready(ready) => {
+        <ShiftVerdict planned={ready}/>
+        <ShiftLimit planned={ready} units={units}/>
+      }
+    }
+  </section>
+}
+
+fn listed(items: [Text]) -> Text {
+  require not items.is_empty()
+
+  last = items.size - 1
+  if last == 0 { items[0] } else { "{items[..last].join(", ")} and {items[last]}" }
+}
+
+view ShiftVerdict(planned: Shift) {
+  <p class="shift-verdict" role="status">
+    if planned.first_failure() is some(failure) {
+      <strong class="bad">"This shift first fails at {time_of_day(failure.hour)}. "</strong>
+      {reason(failure.obstacle)}
+    } else {
+      <strong class="good">"This shift works."</strong>
+    }
+  </p>
+}
+
+fn reason(obstacle: Obstacle) -> Text {
+  match obstacle {
+    :capacity => "Demand exceeds capacity."
+    :junction(end) => "The queue can block the junction behind {end.letter}."
+    :wait(end) => "The wait at {end.letter} is over the limit."
+  }
+}
+
+view ShiftLimit(planned: Shift, units: Units) {
+  live longest = planned.longest_closure(units)
+
+  <div class="shift-limit">
+    <dl class="figures">
+      <div><dt>"Its longest closure"</dt><dd>{headline(@longest.limit, units)}</dd></div>
+    </dl>
+    <p>
+      if @longest.limit != :anything_fits { "Set by {time_of_day(@longest.set_by)}. " }
+      {explanation(planned.job, @longest.limit, units)}
+    </p>
+    if @longest.limit is :up_to(length, _) {
+      <button
+        class="screen-only"
+        disabled={length == planned.job.length}
+        on.click={worksheet.set_length(length)}
+      >
+        "Use the shift’s length"
+      </button>
+    }
+  </div>
+}
