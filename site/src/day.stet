@@ -1,11 +1,15 @@
 // A day of hourly counts, and the hours of it in which the lane can close.
 import json { Json }
 import ./cycle { Cycle }
-import ./job { Hour, Job, Volume }
+import ./job { End, Hour, Job, Volume }
 import ./limit { Obstacle }
 
 // The vehicles that come from each end in an hour.
 pub data Count { a: Volume, b: Volume }
+
+pub fn Count.at(self, end: End) -> Volume {
+  if end == :a { @a } else { @b }
+}
 
 // An hour's count is at its own place, if it has one.
 pub data Day { counts: [Count?; 24] = [none; 24] }

@@ -66,7 +66,7 @@ view DayChart(current: Job, day: Day) {
 view Bars(count: Count, scale: Int) {
   <div class="bars">
     for end in End.all {
-      volume = if end == :a { count.a } else { count.b }
+      volume = count.at(end)
       <span class="volume end-{end.name}">"{end.letter} {volume.with_commas()}"</span>
       <span class="length end-{end.name}" style.width="{percent(volume, scale)}%"></span>
     }

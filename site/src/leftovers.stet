@@ -1,0 +1,66 @@
+// Plans a shift's hours in turn, each with the vehicles that the one before has left.
+import ./cycle { Cycle }
+import ./day { Count }
+import ./job { End, Job, Volume }
+import ./queues
+import ./shift { Shift }
+
+pub const no_queue = Count { a: 0, b: 0 }
+
+// An hour that starts with `carried` vehicles. Its cycle is for those and its own count together.
+pub data Stage { carried: Count, cycle: Cycle }
+
+// What's left at each end when the hour is over.
+pub fn Stage.left(self) -> Count {
+  claim (result == no_queue) == @cycle.keeps_up()
+  claim every end: End {
+    result.at(end) == max(@cycle.job.volume(end) - queues.capacity(@cycle, end), 0)
+  }
+
+  Count { a: growth(@cycle, :a), b: growth(@cycle, :b) }
+}
+
+fn growth(cycle: Cycle, end: End) -> Volume {
+  if queues.outlook(cycle, end) is :overloaded(queue) { queue.vehicles_an_hour } else { 0 }
+}
+
+spec fn left_before(stages: [Stage], index: Int) -> Count {
+  if index == 0 { no_queue } else { stages[index - 1].left() }
+}
+
+// There's a stage for each hour, until one has too much traffic to plan.
+pub fn stages(shift: Shift) -> List<Stage> {
+  claim 1 <= result.size <= shift.slots.size
+
+  // A shift starts with no queue, and no vehicle is lost or made up between its hours.
+  claim every i, stage in result {
+    stage.carried == left_before(result, i)
+      and is_planned_for(stage, shift.job, shift.slots[i].count)
+  }
+
+  // The planning stops only where a sum passes 3,000.
+  claim if result.size < shift.slots.size {
+    any end: End {
+      shift.slots[result.size].count.at(end) + left_before(result, result.size).at(end) > 3000
+    }
+  }
+
+  var found = List<Stage>(), carried = no_queue
+  for slot in shift.slots {
+    a = Volume.of(slot.count.a + carried.a) else break
+    b = Volume.of(slot.count.b + carried.b) else break
+    stage = Stage { carried, cycle: Cycle(Count { a, b }.entered(shift.job)) }
+    carried = stage.left()
+    found.push(stage)
+  }
+
+  found
+}
+
+// Whether a stage has the job's usual cycle for an hour's count and the vehicles carried into it.
+spec fn is_planned_for(stage: Stage, job: Job, count: Count) -> Bool {
+  planned = stage.cycle.job
+  planned.volume_a == count.a + stage.carried.a
+    and planned.volume_b == count.b + stage.carried.b
+    and stage.cycle == Cycle(Job { ..job, volume_a: planned.volume_a, volume_b: planned.volume_b })
+}
