@@ -169,6 +169,10 @@ body { background: light-dark(#f3f1ec, #0d0d0e); }
 /* The flaggers' card has to fit a phone without scrolling. */
 #card :is(th, td) { padding-inline: 0 0.4rem; }
 
+/* The shift's table wraps, so that no column is cut off, least of all on paper. */
+#shift-table :is(th, th *, td) { white-space: normal; }
+#shift-table :is(th, td) { padding-inline-end: 0.4rem; }
+
 @media screen {
   .print-only { display: none; }
 }

@@ -2,7 +2,6 @@
 import icons { Icon }
 import ./day { Count, Day, Outcome, Period }
 import ./job { End, Job }
-import ./limit { Obstacle }
 import ./plot { percent }
 import ./units { time_of_day }
 import ./worksheet
@@ -78,15 +77,7 @@ view Mark(outcome: Outcome) {
     :no_count => <span class="outcome muted"><Icon name={icons.minus}/>"No count"</span>
     :works => <span class="outcome good"><Icon name={icons.circle_check}/>"Works"</span>
     :stopped_by(obstacle) => <span class="outcome bad">
-      <Icon name={icons.triangle_alert}/>{obstacle_name(obstacle)}
+      <Icon name={icons.triangle_alert}/>{obstacle.label()}
     </span>
-  }
-}
-
-pub fn obstacle_name(obstacle: Obstacle) -> Text {
-  match obstacle {
-    :capacity => "Over capacity"
-    :junction(end) => "Can block the junction behind {end.letter}"
-    :wait(end) => "Wait too long at {end.letter}"
   }
 }

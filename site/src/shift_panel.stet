@@ -7,6 +7,7 @@ import ./job { Job }
 import ./limit { Obstacle }
 import ./limit_panel { explanation, headline }
 import ./shift { Shift }
+import ./shift_table { ShiftTable }
 import ./units { Units, time_of_day }
 import ./worksheet
 
@@ -14,13 +15,14 @@ const hour_fields: List<Field> = [:shift_start, :shift_end]
 
 pub view ShiftPanel(current: Job, day: Day, units: Units) {
   live blank = hour_fields.filter(field => field.amount(current) is none)
+  live draft = shift.draft(current, day)
 
   <section class="panel" class.screen-only={@blank == hour_fields} id="shift">
     <header>
       <h2>"The shift"</h2>
       if shift.period(current) is some(period) { <p>{period_name(period)}</p> }
     </header>
-    match shift.draft(current, day) {
+    match @draft {
       :needs_hours => {
         labels = @blank.map(field => field.label) + if day.is_empty() { [counts.label] } else { [] }
         <p class="note missing">
@@ -36,6 +38,7 @@ pub view ShiftPanel(current: Job, day: Day, units: Units) {
       }
     }
   </section>
+  if @draft is :ready(ready) { <ShiftTable planned={ready}/> }
 }
 
 fn listed(items: [Text]) -> Text {

@@ -1,6 +1,6 @@
 // The cycle as a bar, and as a table for the flaggers to follow.
 import extra/data_table
-import ./card { phase_name }
+import ./card { Hold, phase_name }
 import ./cycle { Cycle, Phase }
 import ./units { stopwatch }
 
@@ -54,23 +54,35 @@ pub view FlaggerCard(plan: Cycle) {
       }
     </data_table.Table>
     if card.hold(plan) is some(hold) {
-      <p>
-        <strong>"If vehicles are still queued when your turn ends, "</strong>
-        "tell the other flagger, and hold SLOW until they have gone, but never past the longest "
-        "turn, which lasts " <strong>{hold.longest_turn}</strong> "."
-      </p>
-      <p>
-        "Every later time on the card then comes later by as much. Tell the other flagger as you "
-        "turn to STOP. "
-        <strong>"Both ends still show STOP for the whole {hold.all_stop}, "</strong>
-        "counted from when the paddle really turns."
-      </p>
+      <HowToHold
+        hold={hold}
+        lead="If vehicles are still queued when your turn ends, "
+        delayed="time on the card"
+      />
     } else {
       <p><strong>"End each turn on time, "</strong> "even with vehicles waiting."</p>
     }
-    <p>
-      <strong>"Never release traffic by the clock alone. "</strong>
-      "Wait until the last vehicle from the other end has come out."
-    </p>
+    <ClockWarning/>
   </section>
+}
+
+pub view HowToHold(hold: Hold, lead: Str, delayed: Str) {
+  <p>
+    <strong>{lead}</strong>
+    "tell the other flagger, and hold SLOW until they have gone, but never past the longest "
+    "turn, which lasts " <strong>{hold.longest_turn}</strong> "."
+  </p>
+  <p>
+    "Every later {delayed} then comes later by as much. Tell the other flagger as you "
+    "turn to STOP. "
+    <strong>"Both ends still show STOP for the whole {hold.all_stop}, "</strong>
+    "counted from when the paddle really turns."
+  </p>
+}
+
+pub view ClockWarning() {
+  <p>
+    <strong>"Never release traffic by the clock alone. "</strong>
+    "Wait until the last vehicle from the other end has come out."
+  </p>
 }

@@ -36,8 +36,7 @@ fn row_for(current: Job, level: Level, units: Units) -> Row? {
     outcome: match obstacle {
       none => "Keeps up"
       some(:junction(_)) => "Can block a junction"
-      some(:wait(end)) => "Wait too long at {end.letter}"
-      some(:capacity) => "Over capacity"
+      some(other) => other.label()
     },
     longest: headline(limit.longest_whole_closure(scaled, units), units),
     works: obstacle is none,
