@@ -68,18 +68,72 @@ pub fn Day.windows(self, job: Job) -> List<Period> {
   found.sorted_by(window => (-window.hours, window.start))
 }
 
+// Whether every hour of a period works, and the hours on either side of it don't.
+spec fn is_run(is_working: [Bool], run: Period) -> Bool {
+  (every hour: Hour {
+    if run.has(hour) { is_working[hour] }
+  }) and (run.hours == 24 or not (is_working[run.hour_at(-1)] or is_working[run.finish()]))
+}
+
 // The unbroken runs of working hours, in the order that they start.
 fn runs(is_working: [Bool]) -> List<Period> {
   require is_working.size == 24
+  claim every run in result { is_run(is_working, run) }
+  claim every hour: Hour {
+    if is_working[hour] {
+      any run in result { run.has(hour) }
+    }
+  }
 
-  if is_working.all(it => it) { return [Period { start: 0, hours: 24 }] }
+  break_at = is_working.find(false) else return [Period { start: 0, hours: 24 }]
   var found = List<Period>()
   for start in 0..24 {
+    invariant every run in found { is_run(is_working, run) }
+    invariant every hour in 0..start { has_run_if_first(is_working, found, hour) }
+
     if not is_working[start] or is_working[(start + 23) % 24] { continue }
     var hours = 1
-    while is_working[(start + hours) % 24] { hours += 1 }
+    while is_working[(start + hours) % 24] {
+      invariant 1 <= hours <= 23
+      invariant every hour: Hour {
+        if Period { start, hours }.has(hour) { is_working[hour] }
+      }
+
+      hours += 1
+    }
+
     found.push(Period { start, hours })
   }
 
+  prove every hour: Hour {
+    if is_working[hour] {
+      any run in found { run.has(hour) }
+    }
+  } by {
+    runs_cover(is_working, found, break_at, hour)
+  }
+
   found
+}
+
+spec fn has_run_if_first(is_working: [Bool], found: [Period], hour: Int) -> Bool {
+  if is_working[hour] and not is_working[(hour + 23) % 24] {
+    any run in found { run.start == hour }
+  } else {
+    true
+  }
+}
+
+// A working hour starts a run, or else it's in the same run as the hour before. Going back like
+// that has to stop by `break_at`, which doesn't work.
+proof fn runs_cover(is_working: [Bool], found: [Period], break_at: Hour, hour: Hour) {
+  require is_working.size == 24 and not is_working[break_at]
+  require every run in found { is_run(is_working, run) }
+  require every first in 0..24 { has_run_if_first(is_working, found, first) }
+  decreases (hour - break_at + 24) % 24
+  claim if is_working[hour] {
+    any run in found { run.has(hour) }
+  }
+
+  if is_working[hour] { runs_cover(is_working, found, break_at, (hour + 23) % 24) }
 }

@@ -44,6 +44,13 @@ pub fn draft(job: Job, day: Day) -> Draft {
   worked = period(job) else return :needs_hours
   var slots = List<Slot>(), missing = List<Hour>()
   for offset in 0..worked.hours {
+    invariant slots.size + missing.size == offset
+    invariant if missing.is_empty() {
+      every i, slot in slots {
+        slot.hour == worked.hour_at(i) and day.counts[slot.hour] == slot.count
+      }
+    }
+
     hour = worked.hour_at(offset)
     if day.counts[hour] is some(count) {
       slots.push(Slot { hour, count })

@@ -7,7 +7,7 @@ import ./leftovers { Stage, no_queue, stages }
 import ./limit
 import ./queues
 import ./shift { Shift }
-import ./units { duration, seconds_in, seconds_on, time_of_day }
+import ./units { duration, in_seconds, seconds_in, seconds_on, time_of_day }
 
 pub const hold_turns = "Hold for a queue"
 pub const end_turns = "End on time"
@@ -70,7 +70,10 @@ pub fn rows(shift: Shift) -> List<Row> {
 
 // The times for a held turn, which are the same in every hour that has them.
 pub fn hold(shift: Shift) -> Hold? {
-  claim if result is none { every row in rows(shift) { row.flaggers == end_turns } }
+  claim if result is none {
+    every row in rows(shift) { row.flaggers == end_turns }
+  }
+
   claim if result is some(written) {
     seconds_on(written.longest_turn) == shift.job.longest_turn
       and seconds_in(written.all_stop) == shift.job.clearance()
@@ -84,6 +87,8 @@ fn planned_row(hour: Hour, stage: Stage) -> Row {
   claim seconds_in(result.turn_b) == stage.cycle.turns.b
   claim seconds_in(result.all_stop) == stage.cycle.job.clearance()
   claim (result.outcome == clearing) == (stage.carried != no_queue and stage.left() == no_queue)
+  claim (result.outcome == working)
+    == (stage.carried == no_queue and limit.obstacle(stage.cycle) is none)
 
   // Any other hour holds its turns, and has the longest wait of each end that has traffic.
   claim if stage.carried == no_queue and stage.left() == no_queue {
@@ -98,8 +103,8 @@ fn planned_row(hour: Hour, stage: Stage) -> Row {
   Row {
     hour: time_of_day(hour),
     traffic: at_each_end(Count { a: cycle.job.volume_a, b: cycle.job.volume_b }),
-    turn_a: "{cycle.turns.a} s",
-    turn_b: "{cycle.turns.b} s",
+    turn_a: in_seconds(cycle.turns.a),
+    turn_b: in_seconds(cycle.turns.b),
     all_stop: duration(cycle.job.clearance()),
     flaggers: if is_steady(stage) { hold_turns } else { end_turns },
     wait_a: longest_wait(stage, :a),

@@ -74,6 +74,12 @@ pub fn duration(seconds: Int) -> Text {
   if rest == 0 { "{minutes} min" } else { "{minutes} min {rest} s" }
 }
 
+pub fn in_seconds(seconds: Int) -> Text {
+  claim if seconds >= 0 { seconds_in(result) == seconds }
+
+  "{seconds} s"
+}
+
 pub fn time_of_day(hour: Hour) -> Text { "{hour}:00" }
 
 expect Units.metric.exactly(800 * foot) == "243.84 m"
