@@ -7,13 +7,22 @@ only in Chromium.
 Enter the closure's length, the speed through it, the share of trucks and the hourly traffic from
 each end, in feet or meters. The page gives the flagging times, each end's waits and queue, and a
 time and distance diagram with the traffic playing above it. Enter the distance back to a junction,
-and it finds the longest closure that keeps the queue clear of it. The job is kept in the page's
-address, so a plan can be bookmarked or sent, and it prints with a card for the flaggers.
+or a limit on waiting, and it finds the longest closure that keeps to them. Paste a day of hourly
+counts, and it finds the hours when the lane can close, and plans a shift hour by hour. The job is
+kept in the page's address, so a plan can be bookmarked or sent, and it prints with a card for the
+flaggers, and a table for their shift.
 
     stet run --watch                  # serves the page, and needs Node 22.15 or later
     stet prove --thorough
     stet test --thorough --scripts    # some tests need Chromium
     stet release                      # writes the site to site/dist
+
+## Open questions
+
+- What should flaggers do in an hour that's "Too much traffic to plan"? It has no times, but it starts
+  with vehicles left, so the table says "End on time".
+- Should "Clearing a queue" warn of a junction? The queue that it starts with may already reach one.
+  The table gives just that outcome, and the shift's verdict has already named an earlier hour.
 
 ## Rules
 
@@ -42,7 +51,8 @@ The rest say what the page does.
   can be blocked. The limit never changes the turns.
 - **"Hourly counts" has a line for each hour:** the hour, as 7, 07, 7:00 or 07:00, and its counts from
   A and B, with spaces or tabs between. Lines come in any order, and hours may be missing. The first
-  bad line or repeated hour is refused by its number, which counts blank lines too.
+  bad line or repeated hour is refused by its number, which counts blank lines too. A refused paste
+  outlasts a reload if it's at most 1,000 bytes. An accepted one comes back in order of its hours.
 - **A window is an unbroken run of hours that work,** each judged alone, and may cross midnight. The
   longest is listed first, and then the earliest start. Midnight is written 0:00.
 - **A shift** may cross midnight, and equal hours mean all 24. It needs both hours, and a count for
@@ -111,19 +121,38 @@ These hold within that model, for every job that can be entered. The files are i
   To within a second, that's when the last vehicle that fits arrives, in the first turn whose queue
   leaves no room for a surge, with its truck counted. An end that keeps up is warned too, if its
   first queue leaves none. (queues.stet)
-- **The longest closure is the longest,** in whole feet or meters. Every length up to it keeps up,
-  with each queue clear of its junction in a surge, and no greater whole length does. The obstacle
-  that's named is the one at the next whole length, or at 10 km if that comes first. Every longer
-  closure meets it too, or is over capacity. (limit.stet)
+- **A closure is said to work just when it has no obstacle,** and otherwise the first is named. A wait
+  is an obstacle just when its end has traffic, and its longest wait is above the limit. The limit
+  never changes the turns. (limit.stet)
+- **The longest closure is the longest,** in whole feet or meters. Every length up to it works, and no
+  greater whole length does. The obstacle that's named is the one at the next whole length, or at
+  10 km if that comes first. Every longer closure meets it too, or is over capacity. (limit.stet)
+- **An hour is in a window exactly when it has a count, and works with that as the job's traffic.** No
+  window could start sooner or end later, and they're in order. That none is listed twice is only
+  tested. (day.stet)
+- **A shift has each of its hours, with that hour's count.** It's said to work just when they all do,
+  and otherwise the first that doesn't is named, with its obstacle. (shift.stet)
+- **A shift's longest closure works in every one of its hours, and no longer whole length does.** The
+  hour that's named is the first that allows no more. (shift.stet)
+- **No vehicle is lost or made up between a shift's hours.** It starts with no queue, and each hour is
+  planned for its count plus the last hour's excess, until a sum passes 3,000. (leftovers.stet)
+- **In the shift's table, an hour that starts or ends with a queue left over never has a waiting
+  time,** and ends its turns on time. Every other hour holds its turns, and has the longest wait of
+  each end with traffic. As they're written, a planned hour's turns are those of its cycle, and its
+  time for STOP gets a truck out, plus the margin. That time is the same in every hour, so changing
+  hours never shortens it. Hours past a sum of 3,000 have no times. How the vehicles and obstacles
+  are written, and the instructions, are only tested. (shift_card.stet, units.stet)
+- A paste that's accepted has a count for each line that isn't blank, and no others. Reading each
+  line, and which pastes are refused, are only tested. (counts.stet)
 - **A field takes exactly what's typed,** in the unit that's named beside it, and changes no other
   figure. It accepts every plain number in its range that needs no rounding, with up to two decimals
-  and with commas at every thousand or none. It refuses all else, but for a blank junction, which
-  means none. (entries.stet)
+  and with commas at every thousand or none. It refuses all else, but for a blank junction, limit
+  or hour of the shift, which means none. (entries.stet)
 - Switching units never changes the job. That a refused figure is still refused once it's converted
   is checked on every call. (worksheet.stet, entries.stet)
 - No vehicle that's followed for the drawings is let in on STOP, and when all are asked for, as many
   are followed as arrive. (trips.stet)
-- A job's text in a link reads back as the same job. (link.stet)
+- A job's text in a link reads back as the same job and day. (link.stet)
 
 The proofs stop at the values that the views are given, and at the text that a field hands over.
 Those about waits and queues treat traffic as a steady stream, which can hold part of a vehicle, so
@@ -140,16 +169,16 @@ has only the surge allowance for that.
     of the queue where its growth in length says, to within one turn's vehicles. None stops within a
     surge of a junction sooner than the page says.
 - All that the page shows. Tests read back the figures, the tables, the diagram, the road and the
-  chart. The flaggers' card is also read after changes, over capacity, for the longest cycle and as
-  it's printed, and so is what it says about holding a turn. Queues are rounded up, and the room
-  that's left is rounded down.
+  charts. The flaggers' card is also read after changes, over capacity, for the longest cycle and as
+  it's printed, and so is what it says about holding a turn. The day and the shift's table are read
+  as they're printed too. Queues are rounded up, and the room that's left is rounded down.
 - That the plan is for what's typed. Each field reaches its own part of the job, and after every
-  event of a page test, the job must have each typed figure that isn't refused (worksheet.stet). No
-  plan shows while a field is unfinished or out of range, even after a reload, which leaves "?" in
-  that field.
+  event of a page test, the job must have each typed figure that isn't refused, and the day each
+  count (worksheet.stet). No plan shows while a field is unfinished or out of range, even after a
+  reload, which leaves "?" in that field, unless it's a paste that's kept.
 - That a field accepts whatever figure the page writes in it. That's exactly what was typed, or to
   within a hundredth if it's from the other units.
-- Playback, links, printing, fitting a phone, and that generated jobs cause no panic.
+- Playback, links old and new, printing, fitting a phone, and that generated jobs cause no panic.
 
 Each link is checked as it's opened. Its figures have to be in range, and its text has to be just
 what the page would write for them. A changed digit can still pass, as another job.
@@ -158,4 +187,6 @@ what the page would write for them. A changed digit can still pass, as another j
 
 The page uses the look, icons, toasts and extra/data_table. It leaves extra/zoomable, because the
 diagram has to stay lined up with the road above it, and a click on it picks a moment. It leaves tabs
-and tooltips, so that every answer and hint is in sight on a phone.
+and tooltips, so that every answer and hint is in sight on a phone. The day's counts are a plain
+text field, and not extra/data_table's grid, because a paste is kept as its lines and refused by
+their numbers.
