@@ -8,9 +8,9 @@ Enter the closure's length, the speed through it, the share of trucks and the ho
 each end, in feet or meters. The page gives the flagging times, each end's waits and queue, and a
 time and distance diagram with the traffic playing above it. Enter the distance back to a junction,
 or a limit on waiting, and it finds the longest closure that keeps to them. Paste a day of hourly
-counts, and it finds the hours when the lane can close, and plans a shift hour by hour. The job is
-kept in the page's address, so a plan can be bookmarked or sent, and it prints with a card for the
-flaggers, and a table for their shift.
+counts, and it finds the hours when the lane can close, and plans a shift hour by hour. A switch
+rounds the flagging times to 5 s. The job is kept in the page's address, so a plan can be bookmarked
+or sent, and it prints with a card for the flaggers, and a table for their shift.
 
     stet run --watch                  # serves the page, and needs Node 22.15 or later
     stet prove --thorough
@@ -19,10 +19,10 @@ flaggers, and a table for their shift.
 
 ## Open questions
 
-- What should flaggers do in an hour that's "Too much traffic to plan"? It has no times, but it starts
-  with vehicles left, so the table says "End on time".
-- Should "Clearing a queue" warn of a junction? The queue that it starts with may already reach one.
-  The table gives just that outcome, and the shift's verdict has already named an earlier hour.
+- May rounding ever shorten the time for STOP? The ticket asks for it "as close to its unrounded time
+  as you can", and the nearest multiple to 31 s is 30 s. But that takes a second from the safety
+  margin, and with a margin under 2 s such rounding can let opposing vehicles into the lane together.
+  So STOP is always rounded up, here to 35 s. A crew that accepts less can lower "Safety margin".
 
 ## Rules
 
@@ -35,9 +35,18 @@ The brief leaves these open, and the owner has settled them. These must always h
 - An hour is in a window exactly when it has a count, and works when that's typed in alone.
 - A shift's longest closure works in every one of its hours, and no longer whole length does.
 - An hour that starts or ends with a queue left over never has a waiting time.
+- With "Round times to 5 s" on, every time on the card, and every turn and STOP in the shift's table,
+  is a multiple of 5 s. With it off, nothing is rounded to 5 s.
+- Every wait, queue and outcome is for the times that flaggers are given.
 
 The rest say what the page does.
 
+- **"Round times to 5 s"** is off at first, and in a link that doesn't have it. With it on, STOP is
+  the lane's time to empty plus the margin, raised to a multiple of 5 s. The turns are the shortest
+  multiples of 5 s that keep up with that, between "Shortest turn" and "Longest turn". The greatest
+  such multiple is then the longest turn, wherever flaggers or the verdict are given one. If none keep
+  up, demand exceeds capacity, even where unrounded turns would do, and the quieter end's share is
+  raised to a multiple of 5 s. Waits and queues follow those times, and aren't rounded to 5 s.
 - **The turns have no time to spare,** so the card says what to do about a queue that's left. Within
   capacity, the flagger tells the other, and holds SLOW until it has gone, but never past the longest
   turn. Every later time comes later by as much, and both ends show STOP for the lane's whole time to
@@ -58,11 +67,14 @@ The rest say what the page does.
 - **A shift** may cross midnight, and equal hours mean all 24. It needs both hours, and a count for
   each hour in it. Its longest closure is the least of its hours', in whole feet or meters, and is
   set by the first hour that has it. If every length works, no hour sets it.
+- **When there's a shift's table, the top of the page has two verdicts,** on the screen and on paper.
+  One says that it's for the traffic fields, and the other is the shift's.
 - **Queues are left over only in the shift's table.** A shift starts with none. An hour that's over
   capacity leaves each end's hourly growth to the next, which is planned with those vehicles added.
   If that hour keeps up, it's "Clearing a queue", whatever its junctions and waits, and leaves none.
   Once a sum passes 3,000, that hour and the rest are "Too much traffic to plan", with no times, and
-  no figure for what's left. Turns end on time in all of those hours, and are held in the others.
+  no figure for what's left. Flaggers then keep to the last times above it in the table. Turns end on
+  time in all of those hours, and are held in the others. "Clearing a queue" warns of no junction.
 - **Demand exceeds capacity** when no turns of 10 to 180 s keep up with both ends. The busier end
   then gets 180 s, and the other a share in proportion to its traffic.
 - **If either end is over capacity,** neither is given a waiting time or a queue length.
