@@ -61,13 +61,13 @@ pub data Hold { longest_turn: Text, all_stop: Text }
 pub fn hold(plan: Cycle) -> Hold? {
   claim (result is none) == not plan.keeps_up()
   claim if result is some(written) {
-    seconds_on(written.longest_turn) == plan.job.longest_turn
+    seconds_on(written.longest_turn) == plan.job.greatest_turn()
       and seconds_in(written.all_stop) == steps(plan)[1].lasts()
       and seconds_in(written.all_stop) == steps(plan)[3].lasts()
   }
 
   if not plan.keeps_up() { return none }
-  Hold { longest_turn: stopwatch(plan.job.longest_turn), all_stop: duration(plan.job.clearance()) }
+  Hold { longest_turn: stopwatch(plan.job.greatest_turn()), all_stop: duration(plan.job.clearance()) }
 }
 
 // When a turn starts and ends, for flaggers who go by what's written. Turns count from A's first,

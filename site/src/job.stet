@@ -35,6 +35,10 @@ pub type StartUp = Int where 0 <= it <= 9
 pub type ShortestTurn = Int where 10 <= it <= 60
 pub type LongestTurn = Int where 60 <= it <= 900
 
+// The seconds that flagging times can be rounded to.
+pub const round_seconds = 5
+pub type Rounding = Int where it == round_seconds
+
 pub table End | letter: Str {
   a           | "A"
   b           | "B"
@@ -70,6 +74,9 @@ pub data Job {
   // The hours at which the lane closes, and opens again.
   shift_start: Hour? = none,
   shift_end: Hour? = none,
+  // What each phase lasts a multiple of. A Bool would be written in every link, and so would make
+  // the older ones inexact.
+  rounding: Rounding? = none,
 }
 
 pub Job is Json
@@ -140,5 +147,42 @@ pub fn Job.crossing(self) -> Int {
   ((@length + truck_space) * 3600).ceil_div(@speed)
 }
 
-// The seconds for which both ends are stopped after each turn.
-pub fn Job.clearance(self) -> Int { @crossing() + @margin }
+// The seconds for which both ends are stopped after each turn. The nearest round time may be a
+// shorter one, but that would cut into the margin, or into the crossing itself.
+pub fn Job.clearance(self) -> Int {
+  spec needed = @crossing() + @margin
+  claim if @is_rounded() {
+    result % 5 == 0 and needed <= result < needed + 5
+  } else {
+    result == needed
+  }
+
+  @round_up(@crossing() + @margin)
+}
+
+pub fn Job.is_rounded(self) -> Bool { @rounding is not none }
+
+// The seconds from one time that flaggers can be given to the next.
+pub fn Job.time_step(self) -> Int { @rounding else 1 }
+
+pub fn Job.is_on_step(self, seconds: Int) -> Bool {
+  not @is_rounded() or seconds % round_seconds == 0
+}
+
+pub fn Job.round_up(self, seconds: Int) -> Int {
+  if @is_rounded() { seconds.ceil_div(round_seconds) * round_seconds } else { seconds }
+}
+
+// The shortest and longest turns that flaggers can be given. Both ranges have 60 s in them, so
+// rounding always leaves a turn to give.
+pub fn Job.least_turn(self) -> ShortestTurn { @round_up(@shortest_turn) }
+
+pub fn Job.greatest_turn(self) -> LongestTurn {
+  claim if @is_rounded() {
+    result % 5 == 0 and result <= @longest_turn < result + 5
+  } else {
+    result == @longest_turn
+  }
+
+  if @is_rounded() { @longest_turn - @longest_turn % round_seconds } else { @longest_turn }
+}

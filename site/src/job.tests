@@ -10,6 +10,15 @@ test "a crossing is rounded up, unless it's exact" {
   expect Job { length: 805 * foot + 1, speed: 30 * mile }.crossing() == 21
 }
 
+test "a rounded STOP is never shorter than the crossing and the margin" {
+  // The crossing takes 24 s.
+  stops = [0, 1, 2, 3, 4, 5, 6, 7].map(margin => Job { margin, rounding: 5 }.clearance())
+  expect stops == [25, 25, 30, 30, 30, 30, 30, 35]
+
+  // This one takes 27 s, so after 25 s a truck would still be in the lane.
+  expect Job { length: 900 * foot, margin: 0, rounding: 5 }.clearance() == 30
+}
+
 test "trucks lengthen a queue" {
   expect Job { truck_percent: 0 }.spacing() == 25 * foot
   expect Job { truck_percent: 10 }.spacing() == 30 * foot

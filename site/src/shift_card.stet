@@ -75,7 +75,7 @@ pub fn hold(shift: Shift) -> Hold? {
   }
 
   claim if result is some(written) {
-    seconds_on(written.longest_turn) == shift.job.longest_turn
+    seconds_on(written.longest_turn) == shift.job.greatest_turn()
       and seconds_in(written.all_stop) == shift.job.clearance()
   }
 

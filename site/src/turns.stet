@@ -8,8 +8,10 @@ pub fn Turns.at(self, end: End) -> Int {
   if end == :a { @a } else { @b }
 }
 
-pub fn Turns.are_allowed(self, job: Job) -> Bool {
-  job.shortest_turn <= @a <= job.longest_turn and job.shortest_turn <= @b <= job.longest_turn
+pub fn Turns.are_allowed(self, job: Job) -> Bool { is_allowed(job, @a) and is_allowed(job, @b) }
+
+fn is_allowed(job: Job, turn: Int) -> Bool {
+  job.shortest_turn <= turn <= job.longest_turn and job.is_on_step(turn)
 }
 
 // How much of each hour an end's traffic takes to pass its flagger.
@@ -44,7 +46,7 @@ pub fn shortest(job: Job) -> Turns? {
     }
   }
 
-  var turns = Turns { a: job.shortest_turn, b: job.shortest_turn }
+  var turns = Turns { a: job.least_turn(), b: job.least_turn() }
   loop {
     decreases 2 * job.longest_turn - turns.a - turns.b
     invariant every other: Turns {
@@ -52,11 +54,11 @@ pub fn shortest(job: Job) -> Turns? {
     }
 
     if not turns.serve(job, :a) {
-      if turns.a == job.longest_turn { return none }
-      turns.a += 1
+      if turns.a == job.greatest_turn() { return none }
+      turns.a += job.time_step()
     } else if not turns.serve(job, :b) {
-      if turns.b == job.longest_turn { return none }
-      turns.b += 1
+      if turns.b == job.greatest_turn() { return none }
+      turns.b += job.time_step()
     } else {
       return turns
     }
@@ -73,19 +75,20 @@ pub fn stretched(job: Job) -> Turns {
 }
 
 // Whether a turn gives each of an end's vehicles as much time as the busier end's get, and isn't a
-// second longer than that needs.
+// step longer than that needs.
 spec fn is_fair_share(job: Job, end: End, turn: Int) -> Bool {
   (own, opposing) = (job.volume(end), job.volume(end.other()))
-  if own >= opposing { return turn == job.longest_turn }
-  spare = (turn - job.start_up) * opposing - (job.longest_turn - job.start_up) * own
-  spare >= 0 and (spare < opposing or turn == job.shortest_turn)
+  if own >= opposing { return turn == job.greatest_turn() }
+  spare = (turn - job.start_up) * opposing - (job.greatest_turn() - job.start_up) * own
+  step = if job.is_rounded() { 5 } else { 1 }
+  spare >= 0 and (spare < step * opposing or turn - step < job.shortest_turn)
 }
 
 fn share(job: Job, end: End) -> Int {
-  claim job.shortest_turn <= result <= job.longest_turn
+  claim is_allowed(job, result)
 
   (own, opposing) = (job.volume(end), job.volume(end.other()))
-  if own >= opposing { return job.longest_turn }
-  moving = ((job.longest_turn - job.start_up) * own).ceil_div(opposing)
-  max(job.start_up + moving, job.shortest_turn)
+  if own >= opposing { return job.greatest_turn() }
+  moving = ((job.greatest_turn() - job.start_up) * own).ceil_div(opposing)
+  job.round_up(max(job.start_up + moving, job.shortest_turn))
 }

@@ -21,3 +21,32 @@ test "stretched turns are in proportion to the traffic" {
   expect stretched(Job { volume_a: 0, volume_b: 2000 }) == Turns { a: 10, b: 180 }
   expect stretched(Job { volume_a: 900, volume_b: 900 }) == Turns { a: 180, b: 180 }
 }
+
+const rounded = Job { rounding: 5 }
+
+test "rounded turns keep up with the rounded cycle" {
+  expect shortest(rounded) == Turns { a: 45, b: 35 }
+
+  // Raising 54 s and 34 s to 55 s and 35 s wouldn't do, as more arrives in the longer cycle.
+  expect shortest(Job { volume_a: 500 }) == Turns { a: 54, b: 34 }
+  expect shortest(Job { ..rounded, volume_a: 500 }) == Turns { a: 60, b: 40 }
+}
+
+test "rounded turns lie between the shortest and the longest" {
+  expect shortest(Job { ..rounded, volume_a: 30, volume_b: 25, shortest_turn: 12 })
+    == Turns { a: 15, b: 15 }
+  expect shortest(Job { ..rounded, shortest_turn: 56, longest_turn: 64 }) == Turns { a: 60, b: 60 }
+
+  // This needs 80 s and 55 s.
+  busy = Job { ..rounded, volume_a: 560, volume_b: 380 }
+  expect shortest(Job { ..busy, longest_turn: 80 }) == Turns { a: 80, b: 55 }
+  expect shortest(Job { ..busy, longest_turn: 79 }) is none
+}
+
+test "a rounded share is of the longest rounded turn, and is then raised" {
+  // It's 3 + 79.9 s of 120 s. Of 124 s it would be 85.6 s, and so 90 s.
+  expect stretched(Job { ..rounded, volume_a: 820, volume_b: 560, longest_turn: 124 })
+    == Turns { a: 120, b: 85 }
+  expect stretched(Job { ..rounded, volume_a: 0, volume_b: 2000, shortest_turn: 11 })
+    == Turns { a: 15, b: 180 }
+}
