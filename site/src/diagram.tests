@@ -1,5 +1,6 @@
 import test_tabs { BrowserTab, css, open_tab }
 import ./drawn { is_placed_at, nearest, number, pieces }
+import ./samples { open_rounded }
 
 with test_tabs
 
@@ -18,6 +19,13 @@ test "each group has the lane for its turn, and takes 22 s to cross" {
     == [[(0, 0), (800, 22), (800, 63), (0, 41)], [(0, 129), (800, 151), (800, 192), (0, 170)]]
   expect measured(tab, ".end-b .band")[0] == [(800, 70), (0, 92), (0, 122), (800, 100)]
   expect measured(tab, ".end-b .open") == [[(800, 70), (800, 100)], [(800, 199), (800, 229)]]
+}
+
+test "rounded turns are drawn at their rounded times" {
+  tab = open_rounded()
+  expect measured(tab, ".end-a .open", seconds: 280.0) == [[(0, 0), (0, 45)], [(0, 140), (0, 185)]]
+  expect measured(tab, ".end-b .open", seconds: 280.0)
+    == [[(800, 75), (800, 110)], [(800, 215), (800, 250)]]
 }
 
 test "two cycles' traffic is drawn crossing" {

@@ -27,6 +27,8 @@ pub table Field | label: Str             | kind: Kind {
   shift_end     | "Shift ends"           | :hour
 }
 
+pub const rounding_label = "Round times to 5 s"
+
 pub fn Field.volume(end: End) -> Field {
   if end == :a { :volume_a } else { :volume_b }
 }

@@ -1,6 +1,6 @@
 // The fields in which a job is entered.
 import ./counts
-import ./entries { Field, advice }
+import ./entries { Field, advice, rounding_label }
 import ./job { End }
 import ./units { Units }
 import ./worksheet
@@ -32,6 +32,10 @@ pub view JobForm() {
     <fieldset>
       <legend>"The permit"</legend>
       <Entry field={:wait_limit} placeholder="None"/>
+    </fieldset>
+    <fieldset>
+      <legend>"The flaggers"</legend>
+      <RoundingSwitch/>
     </fieldset>
     <fieldset>
       <legend>"The day"</legend>
@@ -77,6 +81,18 @@ view Entry(field: Field, placeholder: Str = "") {
       <small id="advice-{field.name}" class="danger">{advice(field, worksheet.shown_units)}</small>
     }
   </div>
+}
+
+view RoundingSwitch() {
+  <label class="rounding">
+    <input
+      type="checkbox"
+      role="switch"
+      checked={worksheet.current.is_rounded()}
+      on.change={worksheet.set_rounding(checked)}
+    />
+    {rounding_label}
+  </label>
 }
 
 view CountsEntry() {

@@ -64,7 +64,7 @@ test "every field reaches its own part of the job" {
   tab.set_printing(true)
   expect tab.texts(css("#entered dd")).join("; ")
     == "1,200.5 ft; 30 mph; 17 %; 310 veh/h; 270 veh/h; "
-      + "900 ft; 700 ft; 7 s; 4 s; 15 s; 240 s; 1.9 s; 3.1 s; 35 %; 8 min; 22:00; 0:00"
+      + "900 ft; 700 ft; 7 s; 4 s; 15 s; 240 s; 1.9 s; 3.1 s; 35 %; 8 min; 22:00; 0:00; Off"
 
   // 1,275.5 ft at 44 ft/s takes 29 s. A cycle of 151 s brings 13.0 and 11.3 vehicles, which at
   // 2.866 s each need 41.3 s and 36.5 s. Of those, 13 and 12 stop, in 75 ft for a

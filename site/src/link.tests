@@ -8,3 +8,9 @@ test "a link that has already been sent still opens" {
   expect Link.read(sent)
     == Link { job: Job { length: 5000 * foot, junction_a: 1000 * foot }, units: :us }
 }
+
+test "a link can round to 5 s, and to nothing else" {
+  rounded = Link { job: Job { rounding: 5 }, units: :us }
+  expect Link.read(rounded.text()) == rounded
+  expect Link.read(rounded.text().replace(`"rounding":5`, `"rounding":` + each("0", "7"))) is none
+}

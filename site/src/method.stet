@@ -1,5 +1,5 @@
 // How the figures are reached, so that someone can check them by hand.
-import ./entries { Field }
+import ./entries { Field, rounding_label }
 import ./job { Job, car_space, truck_space }
 import ./units { Units }
 
@@ -58,6 +58,12 @@ pub view PrintedFigures(current: Job, units: Units) {
           </dd>
         </div>
       }
+      <div>
+        <dt>{rounding_label}</dt>
+        <dd>
+          {if current.is_rounded() { "On" } else { "Off" }}
+        </dd>
+      </div>
     </dl>
   </section>
 }

@@ -26,6 +26,6 @@ test "a printout has every figure that the plan rests on, and no controls" {
   tab.set_printing(true)
   expect tab.texts(css("#entered dd")).join("; ")
     == "800 ft; 25 mph; 10 %; 420 veh/h; 300 veh/h; "
-      + "1,000 ft; None; 5 s; 3 s; 10 s; 180 s; 1.6 s; 2.5 s; 50 %; None; None; None"
+      + "1,000 ft; None; 5 s; 3 s; 10 s; 180 s; 1.6 s; 2.5 s; 50 %; None; None; None; Off"
   expect ["Print", "Pause", "Use this length"].all(control => not tab.is_visible(control))
 }

@@ -32,7 +32,9 @@ pub view Verdict(plan: Cycle, children: view()) {
         }
         some(:capacity) => {
           <strong>"Demand exceeds capacity. "</strong>
-          "No turns of up to {plan.job.longest_turn} s keep up, so there’s no steady waiting time."
+          "No turns of up to {plan.job.greatest_turn()} s keep up"
+          if plan.job.is_rounded() { " with times rounded to 5 s" }
+          ", so there’s no steady waiting time."
         }
       }
     </p>

@@ -1,5 +1,5 @@
-// The day that the page tests share.
-import test_tabs { BrowserTab, open_blank_tab }
+// The days and jobs that the page tests share.
+import test_tabs { BrowserTab, open_blank_tab, open_tab }
 
 pub const sample_day = """
   6 250 180
@@ -15,6 +15,18 @@ pub const sample_day = """
   0 30 25
   1 20 0
   """
+
+pub const rush_day = "7 560 380\n8 820 560\n9 560 460\n10 420 300\n11 350 320\n12 380 440"
+
+pub const rounding_switch = "Round times to 5 s"
+
+// The example job, with its times rounded.
+pub fn open_rounded() -> BrowserTab {
+  tab = open_tab("/")
+  tab.click("Pause")
+  tab.click(rounding_switch)
+  tab
+}
 
 pub fn open_with_counts(text: Str) -> BrowserTab {
   tab = open_blank_tab()

@@ -1,7 +1,7 @@
 import random
 import test_tabs { BrowserTab, css, open_tab, wait }
 import ./entries { Field }
-import ./samples { open_with_counts, open_with_shift, sample_day }
+import ./samples { open_rounded, open_with_counts, open_with_shift, rounding_switch, sample_day }
 import ./units { Units }
 
 with test_tabs
@@ -102,8 +102,43 @@ test "a link from before there were days opens as it did, with the new fields bl
       + `"volume_b":300,"junction_a":304800000,"margin":5,"start_up":3,"shortest_turn":10,`
       + `"longest_turn":180,"car_gap":16,"truck_gap":25,"surge_percent":50},"units":"us"}`
   )
-  expect day_fields.all(label => tab.value(label) == "")
+  expect day_fields.all(label => tab.value(label) == "") and not tab.is_checked(rounding_switch)
   expect tab.texts(css(".phases dd")) == ["75 s", "29 s", "39 s", "29 s"]
+}
+
+test "a link with a shift, from before there was rounding, opens as it did" {
+  tab = open_tab(
+    `/?job={"job":{"length":243840000,"speed":40233600000,"truck_percent":10,"volume_a":420,`
+      + `"volume_b":300,"junction_a":304800000,"margin":5,"start_up":3,"shortest_turn":10,`
+      + `"longest_turn":180,"car_gap":16,"truck_gap":25,"surge_percent":50,"shift_start":7,`
+      + `"shift_end":13},"units":"us","day":{"counts":[null,null,null,null,null,null,null,`
+      + `{"a":560,"b":380},{"a":820,"b":560},{"a":560,"b":460},{"a":420,"b":300},`
+      + `{"a":350,"b":320},{"a":380,"b":440},null,null,null,null,null,null,null,null,null,null,`
+      + `null]}}`
+  )
+  expect not tab.is_checked(rounding_switch)
+  expect tab.texts(css(".phases dd")) == ["41 s", "29 s", "30 s", "29 s"]
+  expect tab.texts(css("#shift-table td:nth-child(4)")).join(", ")
+    == "53 s, 124 s, 145 s, 32 s, 30 s, 49 s"
+}
+
+test "rounding outlasts a change of units, a reload and a copied link" {
+  tab = open_rounded()
+  tab.click("Meters")
+  wait(1s)
+  tab.reload()
+  tab.click("Copy link")
+  copied = tab.copied() else panic("nothing was copied")
+  other = open_tab("/?" + (copied.cut('?').1 else ""), browser: "phone")
+  for opened in [tab, other] {
+    expect opened.is_checked(rounding_switch)
+    expect opened.texts(css(".phases dd")) == ["45 s", "30 s", "35 s", "30 s"]
+  }
+
+  tab.click(rounding_switch)
+  wait(1s)
+  tab.reload()
+  expect not tab.is_checked(rounding_switch)
 }
 
 const day_fields: List<Text> = [

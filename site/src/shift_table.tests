@@ -1,5 +1,5 @@
 import test_tabs { BrowserTab, css }
-import ./samples { open_with_shift, sample_day }
+import ./samples { open_with_shift, rounding_switch, rush_day, sample_day }
 
 with test_tabs
 
@@ -81,6 +81,32 @@ test "a queue that's left over is carried until it's cleared, with no waiting ti
   expect instructions(tab) == [changing] + holding + [ending, clock_warning]
   expect tab.texts(css(".windows li"))
     == ["10:00 to 14:00 (4 h)", "22:00 to 2:00 (4 h)", "6:00 to 7:00 (1 h)"]
+}
+
+test "rounded hours leave their own queues, and have their own waits" {
+  tab = open_with_shift(rush_day, 7, 13)
+  tab.click(rounding_switch)
+  expect times(tab) == [
+    "7:00 | 560 at A, 380 at B | 80 s | 55 s | 30 s | Hold for a queue",
+    "8:00 | 820 at A, 560 at B | 180 s | 125 s | 30 s | End on time",
+    "9:00 | 685 at A, 541 at B | 180 s | 145 s | 30 s | End on time",
+    "10:00 | 446 at A, 312 at B | 50 s | 35 s | 30 s | End on time",
+    "11:00 | 350 at A, 320 at B | 35 s | 35 s | 30 s | Hold for a queue",
+    "12:00 | 380 at A, 440 at B | 50 s | 55 s | 30 s | Hold for a queue",
+  ]
+  expect outcomes(tab) == [
+    "1 min 58 s | 2 min 23 s | Can block the junction behind A | None",
+    "— | — | Over capacity | 125 at A, 81 at B",
+    "— | — | Over capacity | 26 at A, 12 at B",
+    "— | — | Clearing a queue | None",
+    "1 min 38 s | 1 min 38 s | Works | None",
+    "1 min 58 s | 1 min 53 s | Works | None",
+  ]
+
+  tab.click("Assumptions")
+  tab.type("Longest turn", "184")
+  expect instructions(tab)
+    == [changing, holding[0], holding[1].replace("29 s", "30 s"), ending, clock_warning]
 }
 
 test "a shift starts with no queue, and shows what its last hour leaves" {

@@ -4,7 +4,7 @@ import ./counts { Refusal, read_day }
 import ./cycle { Cycle }
 import ./day { Count, Day }
 import ./entries { Field }
-import ./job { Job, Length, foot }
+import ./job { Job, Length, foot, round_seconds }
 import ./limit
 import ./link { Link }
 import ./units { Units }
@@ -83,6 +83,8 @@ pub fn set_length(length: Length) {
   @current.length = length
   _ = @typed.swap_remove(:length)
 }
+
+pub fn set_rounding(is_on: Bool) { @current.rounding = if is_on { round_seconds } else { none } }
 
 // The job itself doesn't change, so switching back and forth never alters an answer.
 pub fn show_in(chosen: Units) {
