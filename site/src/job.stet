@@ -160,6 +160,9 @@ pub fn Job.clearance(self) -> Int {
   @round_up(@crossing() + @margin)
 }
 
+// The seconds that rounding adds to each STOP.
+pub fn Job.clearance_added(self) -> Int { @clearance() - @crossing() - @margin }
+
 pub fn Job.is_rounded(self) -> Bool { @rounding is not none }
 
 // The seconds from one time that flaggers can be given to the next.

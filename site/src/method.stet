@@ -15,6 +15,12 @@ pub view Method(current: Job, units: Units) {
           "The last vehicle in has to cover the closure and a truck’s space, "
           "{units.exactly(current.length + truck_space)} in all. That’s rounded up to "
           "{current.crossing()} s, and then the safety margin is added."
+          if current.clearance_added() > 0 {
+            " That makes {current.crossing() + current.margin} s, which is raised to "
+            "{current.clearance()} s, the next multiple of 5 s. Rounding down would cut the margin."
+          } else if current.is_rounded() {
+            " That makes {current.clearance()} s, which is already a multiple of 5 s."
+          }
         </dd>
       </div>
       <div>
@@ -23,6 +29,10 @@ pub view Method(current: Job, units: Units) {
           "After the start-up delay, a vehicle passes every {@headway} s: its following gap, plus the "
           "time to cover its own space. The turns are the shortest that pass a whole cycle’s traffic. "
           "If none can, the busier end gets the longest turn, and the other a share in proportion."
+          if current.is_rounded() {
+            " Turns are multiples of 5 s, from {current.least_turn()} s to "
+            "{current.greatest_turn()} s, so that share is raised to one."
+          }
         </dd>
       </div>
       <div>

@@ -25,6 +25,9 @@ pub view CycleBar(plan: Cycle) {
     <p class="note">
       "The lane takes {plan.job.crossing()} s to empty, and both ends stay stopped for "
       "{plan.job.margin} s more as a safety margin."
+      if plan.job.clearance_added() > 0 {
+        " Rounding up adds {plan.job.clearance_added()} s, which makes {plan.job.clearance()} s."
+      }
     </p>
   </section>
 }
