@@ -13,7 +13,7 @@ pub const hold_turns = "Hold for a queue"
 pub const end_turns = "End on time"
 pub const working = "Works"
 const clearing = "Clearing a queue"
-const too_much = "Too much traffic to plan"
+pub const too_much = "Too much traffic to plan"
 const no_figure = "—"
 
 // The defaults are for an hour that can't be planned.

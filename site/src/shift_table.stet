@@ -1,7 +1,7 @@
 // The table that the flaggers follow through a shift.
 import extra/data_table
 import ./shift { Shift }
-import ./shift_card { end_turns, hold_turns, working }
+import ./shift_card { end_turns, hold_turns, too_much, working }
 import ./timing_panel { ClockWarning, HowToHold }
 
 pub view ShiftTable(planned: Shift) {
@@ -45,6 +45,12 @@ pub view ShiftTable(planned: Shift) {
         lead="In an hour marked “{hold_turns}”, if vehicles are still queued when your turn ends, "
         delayed="turn"
       />
+    }
+    if @rows.any(row => row.outcome == too_much) {
+      <p>
+        <strong>"In an hour marked “{too_much}”, "</strong>
+        "keep to the last times above it, and end turns on time."
+      </p>
     }
     if @rows.any(row => row.flaggers == end_turns) {
       <p>

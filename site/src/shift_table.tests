@@ -28,6 +28,9 @@ const holding: List<Text> = [
 
 const ending = "In an hour marked “End on time”, end each turn on time, even with vehicles waiting."
 
+const keeping = "In an hour marked “Too much traffic to plan”, "
+  + "keep to the last times above it, and end turns on time."
+
 const clock_warning = "Never release traffic by the clock alone. "
   + "Wait until the last vehicle from the other end has come out."
 
@@ -131,7 +134,19 @@ test "once a sum passes 3,000, no later hour has any times" {
     "— | — | Too much traffic to plan | Not known",
     "— | — | Too much traffic to plan | Not known",
   ]
-  expect instructions(tab) == [changing, ending, clock_warning]
+  expect instructions(tab) == [changing, keeping, ending, clock_warning]
+}
+
+test "a rounded hour with too much traffic keeps to the last times, on the screen and on paper" {
+  tab = open_with_shift("16 3,000 100\n17 1500 100", 16, 18)
+  tab.click(rounding_switch)
+  tab.set_printing(each(false, true))
+  expect times(tab) == [
+    "16:00 | 3,000 at A, 100 at B | 180 s | 10 s | 30 s | End on time",
+    "17:00 | — | — | — | — | End on time",
+  ]
+  expect outcomes(tab)[1] == "— | — | Too much traffic to plan | Not known"
+  expect instructions(tab) == [changing, keeping, ending, clock_warning] and tab.is_visible(keeping)
 }
 
 test "an hour whose wait is over the limit says so, and keeps its times" {
