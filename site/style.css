@@ -105,6 +105,12 @@ body { background: light-dark(#f3f1ec, #0d0d0e); }
   line-height: 1.2;
 }
 
+.verdicts {
+  display: grid;
+  grid-template-columns: repeat(auto-fit, minmax(min(19rem, 100%), 1fr));
+  gap: 1rem;
+}
+
 .answers > * { grid-area: 1 / 1; }
 
 .unfinished {

@@ -6,7 +6,7 @@ import ./limit_panel { LimitPanel, headline }
 import ./method { Method, PrintedFigures }
 import ./queue_panel { Queues, Verdict }
 import ./sharing { CopyLink }
-import ./shift_panel { ShiftPanel }
+import ./shift_panel { ShiftBanner, ShiftPanel }
 import ./timing_panel { CycleBar, FlaggerCard }
 import ./traffic_panel { TrafficPanel }
 import ./what_if { WhatIf }
@@ -50,12 +50,16 @@ view Masthead() {
 view Results() {
   live plan = worksheet.plan
   live units = worksheet.shown_units
+  live draft = worksheet.shift_draft
 
   <div class="results" class.outdated={worksheet.has_mistakes}>
     <PrintedFigures current={worksheet.current} units={@units}/>
-    <Verdict plan={@plan}>
-      <a href="#limit">"Longest closure: {headline(worksheet.longest, @units)}"</a>
-    </Verdict>
+    <div class="verdicts">
+      <Verdict plan={@plan} is_beside_shift={@draft is :ready(_)}>
+        <a href="#limit">"Longest closure: {headline(worksheet.longest, @units)}"</a>
+      </Verdict>
+      if @draft is :ready(ready) { <ShiftBanner planned={ready}/> }
+    </div>
     <CycleBar plan={@plan}/>
     <Queues plan={@plan} units={@units}/>
     <TrafficPanel plan={@plan} units={@units}/>
@@ -63,7 +67,7 @@ view Results() {
     <WhatIf current={worksheet.current} units={@units}/>
     <FlaggerCard plan={@plan}/>
     <DayPanel current={worksheet.current} day={worksheet.current_day}/>
-    <ShiftPanel current={worksheet.current} day={worksheet.current_day} units={@units}/>
+    <ShiftPanel current={worksheet.current} day={worksheet.current_day} draft={@draft} units={@units}/>
     <Method current={worksheet.current} units={@units}/>
   </div>
 }

@@ -14,8 +14,9 @@
 .verdict.bad { --tone: var(--bad); }
 .verdict :global(svg) { flex: none; width: 1.4rem; height: 1.4rem; }
 .verdict :global(a) { margin-left: auto; color: var(--foreground); }
-.verdict p { flex: 1 1 15rem; margin: 0; color: var(--foreground); }
-.verdict strong { color: var(--tone); }
+.verdict :global(p) { flex: 1 1 15rem; margin: 0; color: var(--foreground); }
+.verdict :global(strong) { color: var(--tone); }
+.verdict :global(small) { display: block; color: var(--muted-foreground); }
 
 .ends {
   display: grid;

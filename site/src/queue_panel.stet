@@ -6,12 +6,24 @@ import ./limit
 import ./queues { Growth, Steady }
 import ./units { Units, duration }
 
-pub view Verdict(plan: Cycle, children: view()) {
+pub view Banner(is_bad: Bool, children: view(), ...div) {
+  <div class="verdict" class.bad={is_bad} ...>
+    <Icon name={if is_bad { icons.triangle_alert } else { icons.circle_check }}/>
+    children()
+  </div>
+}
+
+pub view Verdict(plan: Cycle, is_beside_shift: Bool, children: view()) {
   live obstacle = limit.obstacle(plan)
 
-  <div class="verdict" class.bad={@obstacle is not none} role="status">
-    <Icon name={if @obstacle is none { icons.circle_check } else { icons.triangle_alert }}/>
+  <Banner is_bad={@obstacle is not none} role="status">
     <p>
+      if is_beside_shift {
+        <small>
+          "For the traffic fields, {plan.job.volume_a.with_commas()} veh/h from A and "
+          "{plan.job.volume_b.with_commas()} from B: "
+        </small>
+      }
       match @obstacle {
         none => {
           <strong>"This closure keeps up. "</strong>
@@ -39,7 +51,7 @@ pub view Verdict(plan: Cycle, children: view()) {
       }
     </p>
     children()
-  </div>
+  </Banner>
 }
 
 pub view Queues(plan: Cycle, units: Units) {

@@ -6,23 +6,23 @@ import ./entries { Field }
 import ./job { Job }
 import ./limit { Obstacle }
 import ./limit_panel { explanation, headline }
-import ./shift { Shift }
+import ./queue_panel { Banner }
+import ./shift { Draft, Failure, Shift }
 import ./shift_table { ShiftTable }
 import ./units { Units, time_of_day }
 import ./worksheet
 
 const hour_fields: List<Field> = [:shift_start, :shift_end]
 
-pub view ShiftPanel(current: Job, day: Day, units: Units) {
+pub view ShiftPanel(current: Job, day: Day, draft: Draft, units: Units) {
   live blank = hour_fields.filter(field => field.amount(current) is none)
-  live draft = shift.draft(current, day)
 
   <section class="panel" class.screen-only={@blank == hour_fields} id="shift">
     <header>
       <h2>"The shift"</h2>
       if shift.period(current) is some(period) { <p>{period_name(period)}</p> }
     </header>
-    match @draft {
+    match draft {
       :needs_hours => {
         labels = @blank.map(field => field.label) + if day.is_empty() { [counts.label] } else { [] }
         <p class="note missing">
@@ -33,12 +33,12 @@ pub view ShiftPanel(current: Job, day: Day, units: Units) {
         "{listed(hours.map(time_of_day))} {if hours.size == 1 { "has" } else { "have" }} no count."
       </p>
       :ready(ready) => {
-        <ShiftVerdict planned={ready}/>
+        <p class="shift-verdict" role="status"><ShiftVerdict failure={ready.first_failure()}/></p>
         <ShiftLimit planned={ready} units={units}/>
       }
     }
   </section>
-  if @draft is :ready(ready) { <ShiftTable planned={ready}/> }
+  if draft is :ready(ready) { <ShiftTable planned={ready}/> }
 }
 
 fn listed(items: [Text]) -> Text {
@@ -48,15 +48,28 @@ fn listed(items: [Text]) -> Text {
   if last == 0 { items[0] } else { "{items[..last].join(", ")} and {items[last]}" }
 }
 
-view ShiftVerdict(planned: Shift) {
-  <p class="shift-verdict" role="status">
-    if planned.first_failure() is some(failure) {
-      <strong class="bad">"This shift first fails at {time_of_day(failure.hour)}. "</strong>
-      {reason(failure.obstacle)}
-    } else {
-      <strong class="good">"This shift works."</strong>
-    }
-  </p>
+// The shift's verdict again, for the top of the page. A screen reader announces the panel's.
+pub view ShiftBanner(planned: Shift) {
+  live failure = planned.first_failure()
+
+  <Banner is_bad={@failure is not none}>
+    <p>
+      if shift.period(planned.job) is some(period) {
+        <small>"For the shift, {period_name(period)}: "</small>
+      }
+      <ShiftVerdict failure={@failure}/>
+    </p>
+    <a class="screen-only" href="#shift">"See the shift"</a>
+  </Banner>
+}
+
+view ShiftVerdict(failure: Failure?) {
+  if failure is some(first) {
+    <strong class="bad">"This shift first fails at {time_of_day(first.hour)}. "</strong>
+    {reason(first.obstacle)}
+  } else {
+    <strong class="good">"This shift works."</strong>
+  }
 }
 
 fn reason(obstacle: Obstacle) -> Text {

@@ -1,5 +1,5 @@
 import test_tabs { BrowserTab, css, open_tab }
-import ./samples { open_with_shift, sample_day }
+import ./samples { open_with_shift, rounding_switch, rush_day, sample_day }
 
 with test_tabs
 
@@ -86,4 +86,53 @@ test "an hour that's out of range hides the plan" {
   tab.type("Shift ends", each("24", "13.5"))
   expect tab.is_visible("Enter 0 to 23 in whole hours, or leave it blank.")
   expect not tab.is_visible("This shift works.")
+}
+
+fn top(tab: BrowserTab) -> List<Text> { tab.texts(css(".verdicts p")) }
+
+const keeps_up = "This closure keeps up. Both queues empty at every turn."
+const for_fields = "For the traffic fields, 420 veh/h from A and 300 from B:"
+
+test "the top of the page says that a shift fails, on the screen and on paper" {
+  tab = open_with_shift(rush_day, 7, 13)
+  if each(false, true) { tab.click(rounding_switch) }
+  for is_printing in [false, true] {
+    tab.set_printing(is_printing)
+    expect top(tab) == [
+      "{for_fields} {keeps_up}",
+      "For the shift, 7:00 to 13:00 (6 h): This shift first fails at 7:00. "
+        + "The queue can block the junction behind A.",
+    ]
+    expect tab.is_visible(for_fields)
+    expect tab.is_visible(css(".verdict.bad strong", text: "This shift first fails at 7:00."))
+  }
+}
+
+test "the top of the page has the shift's verdict only while there's a table" {
+  tab = open_with_shift(rush_day, 10, 13)
+  tab.click(rounding_switch)
+  expect top(tab)
+    == ["{for_fields} {keeps_up}", "For the shift, 10:00 to 13:00 (3 h): This shift works."]
+  expect tab.count(css(".verdict.bad")) == 0
+
+  tab.type("Shift ends", "14")
+  expect top(tab) == [keeps_up]
+}
+
+test "a shift may work while the traffic fields don't" {
+  tab = open_with_shift(rush_day, 10, 13)
+  tab.click("Choose 8:00")
+  expect tab.is_visible("For the traffic fields, 820 veh/h from A and 560 from B:")
+  expect tab.texts(css(".verdict.bad strong")) == ["Demand exceeds capacity."]
+  expect tab.texts(css(".verdict:not(.bad) strong")) == ["This shift works."]
+}
+
+test "a shift's verdict and its longest closure follow the rounded times" {
+  tab = open_with_shift(rush_day, 10, 13)
+  tab.type("Closure length", "1,050")
+  expect verdict(tab) == ["This shift works."]
+  tab.click(rounding_switch)
+  expect verdict(tab)
+    == ["This shift first fails at 10:00. The queue can block the junction behind A."]
+  expect longest(tab) == ["1,025 ft", "Set by 10:00. {blocks_a}"]
 }

@@ -7,6 +7,7 @@ import ./entries { Field }
 import ./job { Job, Length, foot, round_seconds }
 import ./limit
 import ./link { Link }
+import ./shift
 import ./units { Units }
 
 const example = Link { job: Job { junction_a: 1000 * foot }, units: :us }
@@ -32,6 +33,7 @@ tested claim if @typed_counts is some(text) and read_day(text) is :accepted(foun
 
 pub live plan = Cycle(@current)
 pub live longest = limit.longest_whole_closure(@current, @shown_units)
+pub live shift_draft = shift.draft(@current, @current_day)
 
 pub live mistakes = Field.all.filter(
   field => @typed.get(field) is some(text) and not field.accepts(@shown_units, text)
