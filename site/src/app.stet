@@ -67,7 +67,12 @@ view Results() {
     <WhatIf current={worksheet.current} units={@units}/>
     <FlaggerCard plan={@plan}/>
     <DayPanel current={worksheet.current} day={worksheet.current_day}/>
-    <ShiftPanel current={worksheet.current} day={worksheet.current_day} draft={@draft} units={@units}/>
+    <ShiftPanel
+      current={worksheet.current}
+      day={worksheet.current_day}
+      draft={@draft}
+      units={@units}
+    />
     <Method current={worksheet.current} units={@units}/>
   </div>
 }

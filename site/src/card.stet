@@ -2,6 +2,7 @@
 import fields
 import ./cycle { Cycle, Phase, Span, is_in_lane }
 import ./job { End, truck_space }
+import ./queues
 import ./units { duration, seconds_in, seconds_on, stopwatch }
 
 pub fn phase_name(phase: Phase) -> Text {
@@ -41,6 +42,13 @@ pub fn steps(plan: Cycle) -> List<Step> {
         >= (plan.job.length + truck_space) * 3600
   }
 
+  // With rounding, every time is a multiple of 5 s.
+  claim if plan.job.is_rounded() {
+    every row in result {
+      seconds_on(row.start) % 5 == 0 and seconds_on(row.finish) % 5 == 0
+    }
+  }
+
   plan.spans().map(step)
 }
 
@@ -66,8 +74,27 @@ pub fn hold(plan: Cycle) -> Hold? {
       and seconds_in(written.all_stop) == steps(plan)[3].lasts()
   }
 
+  // Rounding never lets a turn be held past the longest that was entered.
+  claim if result is some(written) { seconds_on(written.longest_turn) <= plan.job.longest_turn }
+  claim if result is some(written) and plan.job.is_rounded() {
+    seconds_on(written.longest_turn) % 5 == 0 and seconds_in(written.all_stop) % 5 == 0
+  }
+
   if not plan.keeps_up() { return none }
-  Hold { longest_turn: stopwatch(plan.job.greatest_turn()), all_stop: duration(plan.job.clearance()) }
+  Hold {
+    longest_turn: stopwatch(plan.job.greatest_turn()),
+    all_stop: duration(plan.job.clearance()),
+  }
+}
+
+// Waits, queues and outcomes are worked out from these three times, and they're the card's own.
+pub proof fn figures_follow_the_card(plan: Cycle, end: End) {
+  spec rows = steps(plan)
+  spec slow = rows[if end == :a { 0 } else { 2 }].lasts()
+  spec whole = seconds_on(rows[3].finish)
+  claim plan.seconds == whole
+  claim queues.moving_seconds(plan, end) == slow - plan.job.start_up
+  claim queues.held_seconds(plan, end) == whole - slow + plan.job.start_up
 }
 
 // When a turn starts and ends, for flaggers who go by what's written. Turns count from A's first,

@@ -16,6 +16,7 @@ pub type Cycle { pub readonly job: Job, pub readonly turns: Turns, pub readonly 
   claim @seconds == @turns.a + @turns.b + 2 * @job.clearance()
 
 pub fn Cycle.new(job: Job) -> Cycle {
+  claim never panics
   claim result.job == job
 
   // If any allowed turns would keep up, then these do, and they're no longer.

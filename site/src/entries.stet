@@ -171,6 +171,8 @@ pub fn Field.entered(self, job: Job, units: Units, text: Str) -> Job? {
     every other: Field { other == self or other.amount(changed) == other.amount(job) }
   }
 
+  claim if result is some(changed) { changed.rounding == job.rounding }
+
   if text.is_blank() {
     match self {
       :junction_a => return Job { ..job, junction_a: none }

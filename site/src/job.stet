@@ -150,6 +150,8 @@ pub fn Job.crossing(self) -> Int {
 // The seconds for which both ends are stopped after each turn. The nearest round time may be a
 // shorter one, but that would cut into the margin, or into the crossing itself.
 pub fn Job.clearance(self) -> Int {
+  claim never panics
+
   spec needed = @crossing() + @margin
   claim if @is_rounded() {
     result % 5 == 0 and needed <= result < needed + 5

@@ -32,6 +32,10 @@ pub data Row {
 
 pub Row is fields.Fields
 
+spec fn Row.is_round(self) -> Bool {
+  seconds_in(@turn_a) % 5 == 0 and seconds_in(@turn_b) % 5 == 0 and seconds_in(@all_stop) % 5 == 0
+}
+
 pub fn rows(shift: Shift) -> List<Row> {
   spec planned = stages(shift)
   claim result.size == shift.slots.size
@@ -48,6 +52,11 @@ pub fn rows(shift: Shift) -> List<Row> {
   claim every i in 0..planned.size {
     (seconds_in(result[i].all_stop) - shift.job.margin) * shift.job.speed
       >= (shift.job.length + truck_space) * 3600
+  }
+
+  // With rounding, every turn and STOP is a multiple of 5 s.
+  claim if shift.job.is_rounded() {
+    every i in 0..planned.size { result[i].is_round() }
   }
 
   claim every i, row in result {
@@ -77,6 +86,10 @@ pub fn hold(shift: Shift) -> Hold? {
   claim if result is some(written) {
     seconds_on(written.longest_turn) == shift.job.greatest_turn()
       and seconds_in(written.all_stop) == shift.job.clearance()
+  }
+
+  claim if result is some(written) and shift.job.is_rounded() {
+    seconds_on(written.longest_turn) % 5 == 0 and seconds_in(written.all_stop) % 5 == 0
   }
 
   card.hold((try stages(shift).first_where(is_steady)).cycle)

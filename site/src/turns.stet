@@ -11,6 +11,10 @@ pub fn Turns.at(self, end: End) -> Int {
 pub fn Turns.are_allowed(self, job: Job) -> Bool { is_allowed(job, @a) and is_allowed(job, @b) }
 
 fn is_allowed(job: Job, turn: Int) -> Bool {
+  // Any whole second will do, or with rounding any multiple of 5 s.
+  spec is_in_range = job.shortest_turn <= turn <= job.longest_turn
+  claim result == if job.is_rounded() { is_in_range and turn % 5 == 0 } else { is_in_range }
+
   job.shortest_turn <= turn <= job.longest_turn and job.is_on_step(turn)
 }
 
@@ -49,6 +53,7 @@ pub fn shortest(job: Job) -> Turns? {
   var turns = Turns { a: job.least_turn(), b: job.least_turn() }
   loop {
     decreases 2 * job.longest_turn - turns.a - turns.b
+    invariant turns.are_allowed(job)
     invariant every other: Turns {
       if other.keep_up(job) { turns.a <= other.a and turns.b <= other.b }
     }
@@ -85,6 +90,7 @@ spec fn is_fair_share(job: Job, end: End, turn: Int) -> Bool {
 }
 
 fn share(job: Job, end: End) -> Int {
+  claim never panics
   claim is_allowed(job, result)
 
   (own, opposing) = (job.volume(end), job.volume(end.other()))

@@ -86,7 +86,9 @@ pub fn set_length(length: Length) {
   _ = @typed.swap_remove(:length)
 }
 
-pub fn set_rounding(is_on: Bool) { @current.rounding = if is_on { round_seconds } else { none } }
+pub fn set_rounding(is_on: Bool) {
+  @current.rounding = if is_on { round_seconds } else { none }
+}
 
 // The job itself doesn't change, so switching back and forth never alters an answer.
 pub fn show_in(chosen: Units) {
