@@ -46,7 +46,11 @@ pub fn stages(shift: Shift) -> List<Stage> {
   }
 
   var found = List<Stage>(), carried = no_queue
-  for slot in shift.slots {
+  for at, slot in shift.slots {
+    invariant found.size == at and carried == left_before(found, at)
+    invariant every i, stage in found { stage.carried == left_before(found, i) }
+    invariant every i, stage in found { is_planned_for(stage, shift.job, shift.slots[i].count) }
+
     a = Volume.of(slot.count.a + carried.a) else break
     b = Volume.of(slot.count.b + carried.b) else break
     stage = Stage { carried, cycle: Cycle(Count { a, b }.entered(shift.job)) }
