@@ -112,10 +112,18 @@ These hold within that model, for every job that can be entered. The files are i
   counting the card's time for STOP from when the paddle really turns. The card has that time and the
   job's longest turn just when the closure is within capacity. The words around them are only tested.
   (card.stet, units.stet)
+- **Rounded times are multiples of 5 s.** With the switch on, that's so of every time on the card, as
+  it's written, and of every turn and STOP in the shift's table, and the times for a held turn. STOP
+  is the least such time that covers the crossing and the margin. The longest turn is the greatest
+  within what was entered. With the switch off, neither is changed, and a turn may be any whole
+  number of seconds. (card.stet, shift_card.stet, job.stet, turns.stet)
+- **The waits, queues and outcomes are for the card's times,** rounded or not. The cycle, and the
+  seconds for which each end moves and is held, are those that its rows give. The claims below go by
+  those, and hold with the switch on or off. (card.stet)
 - **The turns are the shortest that keep up.** If any allowed turns would pass a whole cycle's
   traffic, the chosen ones do, and neither is longer. Each vehicle takes the average following gap,
   plus the time to cover its space. If no turns would, the busier end gets the longest, and the other
-  its share. (turns.stet, cycle.stet, job.stet)
+  its share. With the switch on, only multiples of 5 s are allowed. (turns.stet, cycle.stet, job.stet)
 - **A queue has room for all who stop,** including those who join while its front moves off, rounded
   up to a whole vehicle. One has a truck's space if there are trucks, and the rest have the average.
   Its length in a surge adds just the surge allowance. (queues.stet, job.stet)
@@ -157,9 +165,9 @@ These hold within that model, for every job that can be entered. The files are i
 - A paste that's accepted has a count for each line that isn't blank, and no others. Reading each
   line, and which pastes are refused, are only tested. (counts.stet)
 - **A field takes exactly what's typed,** in the unit that's named beside it, and changes no other
-  figure. It accepts every plain number in its range that needs no rounding, with up to two decimals
-  and with commas at every thousand or none. It refuses all else, but for a blank junction, limit
-  or hour of the shift, which means none. (entries.stet)
+  figure, nor the switch. It accepts every plain number in its range that needs no rounding, with up
+  to two decimals and with commas at every thousand or none. It refuses all else, but for a blank
+  junction, limit or hour of the shift, which means none. (entries.stet)
 - Switching units never changes the job. That a refused figure is still refused once it's converted
   is checked on every call. (worksheet.stet, entries.stet)
 - No vehicle that's followed for the drawings is let in on STOP, and when all are asked for, as many
@@ -184,6 +192,8 @@ has only the surge allowance for that.
   charts. The flaggers' card is also read after changes, over capacity, for the longest cycle and as
   it's printed, and so is what it says about holding a turn. The day and the shift's table are read
   as they're printed too. Queues are rounded up, and the room that's left is rounded down.
+- That the switch reaches the job, and that the drawings and the other levels of traffic follow it.
+  Tests also read back the two verdicts at the top, and the sum that explains a rounded STOP.
 - That the plan is for what's typed. Each field reaches its own part of the job, and after every
   event of a page test, the job must have each typed figure that isn't refused, and the day each
   count (worksheet.stet). No plan shows while a field is unfinished or out of range, even after a
