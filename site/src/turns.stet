@@ -50,6 +50,7 @@ pub fn shortest(job: Job) -> Turns? {
     }
   }
 
+  (step, greatest) = (job.time_step(), job.greatest_turn())
   var turns = Turns { a: job.least_turn(), b: job.least_turn() }
   loop {
     decreases 2 * job.longest_turn - turns.a - turns.b
@@ -59,11 +60,11 @@ pub fn shortest(job: Job) -> Turns? {
     }
 
     if not turns.serve(job, :a) {
-      if turns.a == job.greatest_turn() { return none }
-      turns.a += job.time_step()
+      if turns.a == greatest { return none }
+      turns.a += step
     } else if not turns.serve(job, :b) {
-      if turns.b == job.greatest_turn() { return none }
-      turns.b += job.time_step()
+      if turns.b == greatest { return none }
+      turns.b += step
     } else {
       return turns
     }
