@@ -98,91 +98,100 @@ vehicle is outside it, so the page tells flaggers never to release traffic by th
 
 ## What's proved
 
-These hold within that model, for every job that can be entered. The files are in site/src.
+These hold for every job that can be entered, with "Round times to 5 s" on or off. The files are in
+site/src. The proofs share four gaps:
 
-- **Opposing vehicles are never in the lane together.** A vehicle that's let in, even a truck at the
-  last instant of its turn, has been wholly out for the safety margin before any is let in from the
-  other end. That holds over capacity too. (cycle.stet)
+- They go by the model above, and treat traffic as a steady stream, which can hold part of a vehicle.
+- Waits and queues are proved only for turns that end on time. A held turn lengthens both at the other
+  end. A queue has the surge allowance for that, but a wait has none, and can pass "Longest wait
+  allowed".
+- They cover each hour's own waits and queues, and not those at the change from one hour's times to
+  the next, which can be longer.
+- They cover how figures are worked out, but not how they're shown, apart from the times on the card
+  and in the shift's table. The charts, the other levels of traffic and the flaggers' instructions
+  are only tested.
+
+### The flagging times
+
+- **Opposing vehicles are never in the lane together,** even over capacity. A truck that's let in at
+  the last instant has been wholly out for the safety margin before the other end goes. (cycle.stet)
 - **The phases add up exactly to the cycle,** in whole seconds, with no gap or overlap. (cycle.stet)
-- **The flaggers' card keeps both of those rules.** Going by the times as they're written, its rows
-  fill the cycle, each end shows SLOW for just its own turn, and then both show STOP for long enough
-  to get a truck out, plus the margin. (card.stet, units.stet)
-- **Holding turns keeps opposing vehicles apart too,** whichever turns are held and for however long,
-  provided that both flaggers let their later times come later by as much. That's the same as
-  counting the card's time for STOP from when the paddle really turns. The card has that time and the
-  job's longest turn just when the closure is within capacity. The words around them are only tested.
+- **The flaggers' card keeps both of those rules,** and each end shows SLOW for just its own turn.
   (card.stet, units.stet)
-- **Rounded times are multiples of 5 s.** With the switch on, that's so of every time on the card, as
-  it's written, and of every turn and STOP in the shift's table, and the times for a held turn. STOP
-  is the least such time that covers the crossing and the margin. The longest turn is the greatest
-  within what was entered. With the switch off, neither is changed, and a turn may be any whole
-  number of seconds. (card.stet, shift_card.stet, job.stet, turns.stet)
-- **The waits, queues and outcomes are for the card's times,** rounded or not. The cycle, and the
-  seconds for which each end moves and is held, are those that its rows give. The claims below go by
-  those, and hold with the switch on or off. (card.stet)
-- **The turns are the shortest that keep up.** If any allowed turns would pass a whole cycle's
-  traffic, the chosen ones do, and neither is longer. Each vehicle takes the average following gap,
-  plus the time to cover its space. If no turns would, the busier end gets the longest, and the other
-  its share. With the switch on, only multiples of 5 s are allowed. (turns.stet, cycle.stet, job.stet)
-- **A queue has room for all who stop,** including those who join while its front moves off, rounded
-  up to a whole vehicle. One has a truck's space if there are trucks, and the rest have the average.
-  Its length in a surge adds just the surge allowance. (queues.stet, job.stet)
-- **Within capacity, a junction is called clear just when its queue fits,** with that truck in it and
-  the surge allowance on top. However thin the traffic, one that a single truck would block isn't
-  called clear, unless there are no trucks or nothing comes from that end. (limit.stet)
-- **The waits follow their formulas.** The longest runs from STOP until the first driver moves off.
-  The average is Webster's uniform delay to the nearest second, and is at most half the longest,
-  rounded up. (queues.stet)
-- **Over capacity there's a rate of growth, and no waiting time.** That's so exactly when either end
-  has more traffic than its turns pass. An end's rate is its excess. Its growth in length, where
-  there's a figure, is at least the space that those vehicles take up. How much more is only tested.
+- **Holding a turn keeps opposing vehicles apart too,** however long it's held, if both flaggers let
+  their later times come later by as much. The card gives the longest turn, and the time for STOP
+  after a held one, just when the closure is within capacity. (card.stet, units.stet)
+- **The turns are the shortest allowed that keep up.** Each vehicle takes the average following gap,
+  plus the time to cover its space. If no turns keep up, the busier end gets the longest, and the
+  other its share. (turns.stet, cycle.stet, job.stet)
+- **With the switch on, every time on the card is a multiple of 5 s,** and so is every turn and STOP
+  in the shift's table. STOP is rounded up, and the longest turn down, each by less than 5 s. With it
+  off, nothing is rounded to 5 s. (card.stet, shift_card.stet, job.stet, turns.stet)
+
+### Waits and queues
+
+- **The waits, queues and outcomes are for the card's times.** (card.stet)
+- **The longest wait runs from STOP until the first driver moves off.** The average follows Webster's
+  formula for even traffic, to the nearest second. (queues.stet)
+- **A queue has room for all who stop,** including those who join while its front moves off. If there
+  are trucks, one vehicle has a truck's space, and the rest have the average. A surge adds just the
+  surge allowance. (queues.stet, job.stet)
+- **Within capacity, a junction is called clear just when that queue fits, with its surge.** So
+  wherever trucks come, a junction that one truck would block is never called clear. (limit.stet)
+- **If either end has more traffic than its turns pass, neither has a waiting time.** Each is given
+  the vehicles an hour by which its queue grows. Where the growth is also given as a length, that's at
+  least those vehicles' space. How much more, and when it's too fast to give, are only tested.
   (queues.stet)
-- **A growing queue is always given a time at which a surge can block its junction,** if it has one.
-  To within a second, that's when the last vehicle that fits arrives, in the first turn whose queue
-  leaves no room for a surge, with its truck counted. An end that keeps up is warned too, if its
-  first queue leaves none. (queues.stet)
-- **A closure is said to work just when it has no obstacle,** and otherwise the first is named. A wait
-  is an obstacle just when its end has traffic, and its longest wait is above the limit. The limit
-  never changes the turns. (limit.stet)
-- **The longest closure is the longest,** in whole feet or meters. Every length up to it works, and no
-  greater whole length does. The obstacle that's named is the one at the next whole length, or at
-  10 km if that comes first. Every longer closure meets it too, or is over capacity. (limit.stet)
-- **An hour is in a window exactly when it has a count, and works with that as the job's traffic.** No
-  window could start sooner or end later, and they're in order. That none is listed twice is only
-  tested. (day.stet)
-- **A shift has each of its hours, with that hour's count.** It's said to work just when they all do,
-  and otherwise the first that doesn't is named, with its obstacle. (shift.stet)
+- **A growing queue with a junction is always given a time at which a surge can block it.** That's
+  when the queue first has no room left for a surge. An end that keeps up while the other doesn't is
+  warned too, if its first queue has no such room. (queues.stet)
+
+### The verdict and the longest closure
+
+- **A closure is said to work just when it keeps up, clears both junctions and keeps to the limit on
+  waiting.** Otherwise its first obstacle is named. The limit applies only to an end with traffic,
+  and never changes the turns. (limit.stet)
+- **Every length up to the longest closure works, and no longer whole length does,** in feet or
+  meters. The obstacle that's named is the one at the next whole length, and every longer closure
+  meets it too, or is over capacity. Each length is judged with the junctions as far behind the
+  flaggers as was entered. So if lengthening moves a flagger toward one, measure again. (limit.stet)
+
+### The day and the shift
+
+- **An hour is in a window exactly when it has a count, and works when that's typed in alone.** No
+  window could start sooner or end later, and they're in order. That none is listed twice, and which
+  obstacle the chart gives for an hour, are only tested. (day.stet)
+- **A shift is said to work just when each of its hours works alone.** Otherwise the first that
+  doesn't is named, with its obstacle. (shift.stet)
 - **A shift's longest closure works in every one of its hours, and no longer whole length does.** The
   hour that's named is the first that allows no more. (shift.stet)
 - **No vehicle is lost or made up between a shift's hours.** It starts with no queue, and each hour is
-  planned for its count plus the last hour's excess, until a sum passes 3,000. (leftovers.stet)
-- **In the shift's table, an hour that starts or ends with a queue left over never has a waiting
-  time,** and ends its turns on time. Every other hour holds its turns, and has the longest wait of
-  each end with traffic. As they're written, a planned hour's turns are those of its cycle, and its
-  time for STOP gets a truck out, plus the margin. That time is the same in every hour, so changing
-  hours never shortens it. Hours past a sum of 3,000 have no times. How the vehicles and obstacles
-  are written, and the instructions, are only tested. (shift_card.stet, units.stet)
+  planned for its count plus what the last one left. Once a sum passes 3,000, no hour has times.
+  (leftovers.stet, shift_card.stet)
+- **The shift's table has each planned hour's own turns.** Its time for STOP gets a truck out, plus
+  the margin, and is the same in every hour. Each row's time of day, vehicles and obstacle are only
+  tested. (shift_card.stet, units.stet)
+- **In that table, an hour that starts or ends with a queue left over never has a waiting time,** and
+  ends its turns on time. Every other hour holds its turns, and has the longest wait of each end with
+  traffic. (shift_card.stet)
+
+### Fields, links and drawings
+
+- **A field takes exactly what's typed,** in the unit beside it, and changes nothing else. It accepts
+  every plain number in its range that needs no rounding, with up to two decimals, and with commas at
+  every thousand or none. It refuses all else, but an optional field may be blank. (entries.stet)
 - A paste that's accepted has a count for each line that isn't blank, and no others. Reading each
   line, and which pastes are refused, are only tested. (counts.stet)
-- **A field takes exactly what's typed,** in the unit that's named beside it, and changes no other
-  figure, nor the switch. It accepts every plain number in its range that needs no rounding, with up
-  to two decimals and with commas at every thousand or none. It refuses all else, but for a blank
-  junction, limit or hour of the shift, which means none. (entries.stet)
 - Switching units never changes the job. That a refused figure is still refused once it's converted
   is checked on every call. (worksheet.stet, entries.stet)
-- No vehicle that's followed for the drawings is let in on STOP, and when all are asked for, as many
-  are followed as arrive. (trips.stet)
-- A job's text in a link reads back as the same job and day. (link.stet)
-
-The proofs stop at the values that the views are given, and at the text that a field hands over.
-Those about waits and queues treat traffic as a steady stream, which can hold part of a vehicle, so
-no turn has to be held. A turn that is held lengthens the other end's wait and queue, and the page
-has only the surge allowance for that.
+- The text that's written for a link reads back as the same job and day. (link.stet)
+- The drawings' traffic is never let in on STOP, and none is left out, except where a busy drawing
+  shows a sample. (trips.stet)
 
 ## What's only tested
 
-- That whole vehicles behave as that stream does. Both ends of generated jobs are compared with a
-  simulation of single vehicles, in trips.tests, which gives the reason for each tolerance.
+- That whole vehicles behave as a steady stream does. Both ends of generated jobs are compared with
+  a simulation of single vehicles, in trips.tests, which gives the reason for each tolerance.
   - None waits longer or stops further back than the page says, even with a truck at the head of its
     queue. Their average wait is close to the page's, though less so in thin traffic.
   - Over capacity, they're followed for 20 cycles. They pile up at the page's rate, and meet the back
