@@ -1,5 +1,59 @@
 # Reviews
 
+## 2027-01-08, of 1b4e520
+
+This review looked where the one below didn't. **It found one bug, on touch screens.**
+
+### The bug
+
+**Scrolling the form on a phone can overwrite a figure, and the plan follows it with no warning.**
+
+- **Input.** Open the example on a touch screen of 390 by 800 px. Put a finger on the slider under
+  "Speed through it", four fifths of the way along and well clear of its knob. Swipe straight up by
+  280 px, to scroll toward the plan.
+- **The right answer.** The page scrolls, the speed stays at 25 mph, and STOP stays at 29 s. The
+  person only scrolled, and on a phone they have to scroll past all five sliders to reach any answer.
+- **What it did.** The page scrolled, and the speed became 47 mph as its field left the screen. The
+  card gives 18 s of STOP, for a lane that takes 24 s to empty at the speed that was entered. The
+  longest closure goes from 1,171 to 2,682 ft. The plan on the screen doesn't repeat the speed, undo
+  doesn't bring it back, and a reload keeps 47.
+- **The sliders for length and traffic do it too.** Type 900 in "Traffic from A", and swipe up from a
+  quarter of the way along its slider. The 900 becomes 270, and "Demand exceeds capacity" becomes
+  "This closure keeps up".
+
+This was seen with Chromium's touch emulation, and not on a real phone. A swipe that starts off the
+sliders changes nothing. A bare slider on an empty page moves in the same way.
+
+### What else was tried
+
+All of it was on the released page, in Chromium, and nothing panicked.
+
+- The drawings of 566 random jobs, measured against the page's figures: turns, standing queues,
+  surges, junctions, distance labels, and the longest closure's chart. All agreed, and no opposing
+  lines shared the lane. Each row of "If the traffic is different" matched that traffic typed in.
+- Some 1,270 random edits and clicks. At 567 points, the edited plan was compared with a fresh
+  opening of its address, element by element. Nothing was stale.
+- Leaving and coming back, with the browser's page cache and without, jumps down the page, undo after
+  a change of units, and clicks on the diagram. No figure was lost. Printing while a field is refused
+  shows no plan.
+- Screens from 320 to 1,180 px wide, with touch and without. At 320 px with touch, the card's
+  "B shows" is cut to "ST" and "SL", and at 930 px "If the traffic is different" overflows by 56 px.
+- A paste of 35,040 lines, which was refused in 1.5 s. The busiest jobs played at over 20 frames a
+  second, on a processor slowed to a quarter.
+
+### For the owner to decide
+
+Both start from the example job, and neither breaks a rule as it's written.
+
+1. **Should a blocked junction hide a broken permit?** Allow 2 minutes, and enter 1,500 ft. The
+   verdict names only the junction behind A, and so does a shift's table for that traffic. The
+   longest waits of 2 min 26 s and 2 min 43 s are shown with no mark, and only the note on the longest
+   closure mentions the limit. A crew that deals with the junction by posting a flagger there would
+   still break the permit.
+2. **Should the page say "Try a quieter hour" where none can help?** Enter a junction 100 ft behind
+   A. It says that even with 1 veh/h from A and none from B, since one truck and its surge need
+   113 ft. The remedy is to move the flagger, which the page doesn't suggest.
+
 ## 2027-01-08, of a2e89b0
 
 **No bug was found.**
