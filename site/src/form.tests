@@ -13,6 +13,18 @@ test "a slider and its field follow each other" {
   expect tab.value("Adjust Speed through it") == "40"
 }
 
+test "a slider follows a mouse and the keyboard" {
+  tab = open_tab("/")
+  slider = "Adjust Speed through it"
+  tab.point_at(slider, tab.bounding_box(slider).width * 0.8, 8.0)
+  tab.pointer_down()
+  tab.pointer_up()
+  expect tab.value("Speed through it") == "47"
+  expect tab.texts(css(".phases dd")) == ["22 s", "18 s", "17 s", "18 s"]
+  tab.press_in(slider, "left")
+  expect tab.value("Speed through it") == "46"
+}
+
 test "a slider mends a field that was left empty" {
   tab = open_tab("/")
   tab.type("Traffic from A", "")
