@@ -1,13 +1,13 @@
-import test_tabs { BrowserTab, css, open_blank_tab }
+import test_tabs { BrowserTab, css, open_blank_tab, wait }
 import ./entries { Field }
 
 with test_tabs
 
 const first_fields: List<Field> = [:length, :speed, :volume_a, :volume_b, :trucks]
 
-fn open_on_phone() -> BrowserTab {
+fn open_phone(is_touch_reported: Bool = true) -> BrowserTab {
   tab = open_blank_tab()
-  tab.add_touch_screen()
+  if is_touch_reported { tab.add_touch_screen() }
   tab.set_reduced_motion(true)
   tab.resize(390, 800)
   tab.visit("/")
@@ -33,7 +33,7 @@ fn swipe_up_from_under(tab: BrowserTab, field: Field, along: F64, drift: F64) {
 }
 
 test "a swipe from just under a field scrolls the page, and changes no figure" {
-  tab = open_on_phone()
+  tab = open_phone()
   (along, drift) = (each(0.25, 0.8), each(0.0, 30.0))
   for field in first_fields { swipe_up_from_under(tab, field, along, drift) }
   expect first_fields.map(field => tab.value(field.label)) == ["800", "25", "420", "300", "10"]
@@ -41,8 +41,33 @@ test "a swipe from just under a field scrolls the page, and changes no figure" {
 }
 
 test "a swipe doesn't bring a closure back within capacity" {
-  tab = open_on_phone()
+  tab = open_phone()
   tab.type("Traffic from A", "900")
   swipe_up_from_under(tab, :volume_a, 0.25, 0.0)
   expect tab.value("Traffic from A") == "900" and tab.is_visible("Demand exceeds capacity.")
+}
+
+const controls = "input, textarea, button, summary, a, .timeline"
+
+// A page can't always tell that it has a touch screen, or a pen.
+test "scrolling changes nothing that the page shows, whichever control it starts on" {
+  set_time_limit(3m)
+  tab = open_phone(is_touch_reported: each(true, false))
+  tab.paste("Hourly counts", "10 350 320")
+  tab.type("Shift starts", "10")
+  tab.type("Shift ends", "11")
+  wait(1s)
+  before = tab.screen()
+
+  tab.scroll_by(css("html"), 0.0, -scrolled(tab))
+  for i, box in tab.bounding_boxes(css(controls)) {
+    (x, y) = (box.x + box.width * 0.7, box.y + box.height / 2.0)
+    tab.scroll_by(css("html"), 0.0, y - 400.0 - scrolled(tab))
+
+    // Every other swipe is downward, once there's something above to scroll back to.
+    swipe(tab, x, y - scrolled(tab), 10.0, if i % 2 == 1 and y > 400.0 { 100.0 } else { -100.0 })
+  }
+
+  wait(1s)
+  expect tab.screen() == before
 }
