@@ -38,6 +38,7 @@ The brief leaves these open, and the owner has settled them. These must always h
 - With "Round times to 5 s" on, every time on the card, and every turn and STOP in the shift's table,
   is a multiple of 5 s. With it off, nothing is rounded to 5 s.
 - Every wait, queue and outcome is for the times that flaggers are given.
+- Scrolling never changes a figure.
 
 The rest say what the page does.
 
@@ -86,6 +87,8 @@ The rest say what the page does.
 - **A queue that barely grows** has its rate rounded up to 1 veh/h, but its time to a junction goes
   by the exact rate. From 24 hours on, that's given as "after a day or more". The time can be many
   cycles early.
+- **Sliders are for a mouse and the keyboard.** A device with a touch screen has none, even if it has
+  a mouse too, and a tap on the diagram picks a moment there. No slider follows a finger or a pen.
 - **The card goes on counting minutes past the hour,** as in 137:17.
 - **A longest closure between 10 m and 33 ft is "None" in feet,** since no whole number of feet that
   can be entered works.
@@ -209,6 +212,8 @@ site/src. The proofs share four gaps:
   reload, which leaves "?" in that field, unless it's a paste that's kept.
 - That a field accepts whatever figure the page writes in it. That's exactly what was typed, or to
   within a hundredth if it's from the other units.
+- That scrolling changes nothing. A finger swipes from each control, in Chromium's touch emulation.
+  No real phone or pen has been tried.
 - Playback, links old and new, printing, fitting a phone, and that generated jobs cause no panic.
 
 Each link is checked as it's opened. Its figures have to be in range, and its text has to be just

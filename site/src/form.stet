@@ -2,6 +2,7 @@
 import ./counts
 import ./entries { Field, advice, rounding_label }
 import ./job { End }
+import ./slider { Slider }
 import ./units { Units }
 import ./worksheet
 
@@ -76,7 +77,7 @@ view Entry(field: Field, placeholder: Str = "") {
         <span id="unit-{field.name}" class="unit">{field.unit_name(worksheet.shown_units)}</span>
       </span>
     </label>
-    <Slider field={field} units={worksheet.shown_units}/>
+    <FieldSlider field={field} units={worksheet.shown_units}/>
     if @is_wrong {
       <small id="advice-{field.name}" class="danger">{advice(field, worksheet.shown_units)}</small>
     }
@@ -130,20 +131,19 @@ table usual_range(field: Field, units: Units) -> (Int, Int, Int)? {
   _                      | _       => none
 }
 
-view Slider(field: Field, units: Units) {
+view FieldSlider(field: Field, units: Units) {
   (least, most, step) = usual_range(field, units) else return
   amount = field.amount(worksheet.current) else return
 
-  <input
-    type="range"
+  <Slider
     class="screen-only"
     key={units.name}
     aria-label="Adjust {field.label}"
     min={least}
     max={most}
     step={step}
-    value={amount / field.unit(units)}
-    on.input={worksheet.enter(field, value.with_commas())}
+    position={amount / field.unit(units)}
+    on.slide={worksheet.enter(field, value.with_commas())}
   />
 }
 

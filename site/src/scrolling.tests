@@ -47,6 +47,24 @@ test "a swipe doesn't bring a closure back within capacity" {
   expect tab.value("Traffic from A") == "900" and tab.is_visible("Demand exceeds capacity.")
 }
 
+test "a touch screen has no sliders, and a tap on the diagram still picks a moment" {
+  sliders = css("input[type=range]")
+  expect open_phone(is_touch_reported: false).bounding_boxes(sliders).size == 6
+  tab = open_phone()
+  expect not tab.is_visible(sliders)
+  tab.tap(css(".timeline"))
+  expect tab.texts(css(".moment"))[0].starts_with("2:0")
+}
+
+test "a mouse or a key still moves a slider after a finger has scrolled from it" {
+  tab = open_phone(is_touch_reported: false)
+  swipe_up_from_under(tab, :volume_a, 0.8, 0.0)
+  is_mouse = each(false, true)
+  slider = "Adjust Traffic from A"
+  if is_mouse { tab.click(slider) } else { tab.press_in(slider, "right") }
+  expect tab.value("Traffic from A") == if is_mouse { "600" } else { "430" }
+}
+
 const controls = "input, textarea, button, summary, a, .timeline"
 
 // A page can't always tell that it has a touch screen, or a pen.

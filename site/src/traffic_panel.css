@@ -1,5 +1,5 @@
 .player { display: flex; flex: 0 1 30rem; align-items: center; gap: 0.75rem; }
-.player input { flex: 1; width: 3rem; min-width: 0; }
+.time { flex: 1; width: 3rem; min-width: 0; }
 .player button { flex: none; width: 5.2rem; }
 
 .moment {

@@ -5,6 +5,7 @@ import ./cycle { Cycle }
 import ./diagram { Diagram, Legend }
 import ./road { Road }
 import ./scene { Scene }
+import ./slider { Slider }
 import ./trips { travel_ms }
 import ./units { Units, stopwatch }
 
@@ -48,14 +49,14 @@ pub view TrafficPanel(plan: Cycle, units: Units) {
       <h2>"Time and distance"</h2>
       <div class="player">
         <span class="moment">{@moment}</span>
-        <input
-          type="range"
+        <Slider
+          class="time"
           aria-label="Time"
           aria-valuetext={@moment}
           min="0"
           max={@shown.span_ms / 1000 - 1}
-          value={@elapsed_ms / 1000}
-          on.input={pause_at(value * 1000)}
+          position={@elapsed_ms / 1000}
+          on.slide={pause_at(value * 1000)}
         />
         <button class="small" on.click={@is_playing = not @is_playing}>
           if @is_playing {

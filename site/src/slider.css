@@ -1,0 +1,3 @@
+@media (any-pointer: coarse) {
+  input { display: none; }
+}
