@@ -1,4 +1,4 @@
-import test_tabs { BrowserTab, css, open_tab }
+import test_tabs { BrowserTab, css, open_tab, wait }
 import ./drawn { number }
 import ./samples { open_with_counts, sample_day }
 
@@ -75,4 +75,33 @@ test "the day is hidden while a line is refused" {
   expect tab.is_visible("6:00 to 7:00 (1 h)") and tab.is_visible("Choose 6:00")
   tab.type("Hourly counts", "{sample_day}\n14 10")
   expect not tab.is_visible("6:00 to 7:00 (1 h)") and not tab.is_visible("Choose 6:00")
+}
+
+test "a row whose first three cells aren't its hour and counts is refused, even after a reload" {
+  row = each("8\t1 020\t", "7\t\t380\t380", "\t7\t560\t567", "7\t560 380", "7\t560\t380\t940")
+  tab = open_with_counts("6\t250\t180\n{row}")
+  for is_reloaded in [false, true] {
+    if is_reloaded {
+      wait(1s)
+      tab.reload()
+    }
+
+    expect tab.has_text(css("#advice-counts"), "Line 2 needs")
+    expect windows(tab).is_empty() and not tab.is_visible("This closure keeps up.")
+  }
+}
+
+test "rows may have spaces around their cells and blank cells after them, even after a reload" {
+  tab = open_with_counts("7\t560\t380\t\t\n\t\t\n8 \t 1,020 \t 300\n10  420   300")
+  for is_reloaded in [false, true] {
+    if is_reloaded {
+      wait(1s)
+      tab.reload()
+    }
+
+    expect tab.texts(css(".hours .volume"))
+      == ["A 560", "B 380", "A 1,020", "B 300", "A 420", "B 300"]
+    expect [mark(tab, 7), mark(tab, 8)] == ["Can block the junction behind A", "Over capacity"]
+    expect windows(tab) == ["10:00 to 11:00 (1 h)"] and tab.is_visible("This closure keeps up.")
+  }
 }
