@@ -1,6 +1,6 @@
 // Reads and writes the text of "Hourly counts".
 import ./day { Count, Day }
-import ./entries { Field }
+import ./entries { Field, hundredths_in }
 import ./job { Hour, Job }
 import ./units { time_of_day }
 
@@ -12,6 +12,17 @@ pub type Refusal = bad(line_number: Int) | repeated(line_number: Int, hour: Hour
 pub type Reading = accepted(Day) | refused(Refusal)
 
 data Line { hour: Hour, count: Count }
+
+// Whether a row's first cell is an hour, that hour's counts are the numbers in its next two cells,
+// and it has nothing more.
+spec fn is_row_of(day: Day, cells: [Str]) -> Bool {
+  if cells.size < 3 { return false }
+  hour = read_hour(cells[0].trim()) else return false
+  count = day.counts[hour] else return false
+  hundredths_in(cells[1]) == count.a * 100
+    and hundredths_in(cells[2]) == count.b * 100
+    and every cell in cells[3..] { cell.is_blank() }
+}
 
 pub fn read_day(text: Str) -> Reading {
   // No line is dropped, and no count is made up.
@@ -26,6 +37,13 @@ pub fn read_day(text: Str) -> Reading {
       if found.counts[hour] is some(count) {
         any line in text.lines() { read_line(line) == Line { hour, count } }
       }
+    }
+  }
+
+  // A line that has a tab gives each end the count in its own cell.
+  claim if result is :accepted(found) {
+    every line in text.lines() {
+      if line.has('\t') and not line.is_blank() { is_row_of(found, line.split('\t').list()) }
     }
   }
 

@@ -52,3 +52,34 @@ test "a day that's written reads back, with its lines in either order" (day: Day
   expect read_day(written(day)) == :accepted(day)
   expect read_day(written(day).lines().reversed().join("\r\n")) == :accepted(day)
 }
+
+// What a spreadsheet's cell might hold, with the hour or the count that it stands for.
+table Cell | text: Str | hour: Int? | count: Int? {
+  empty    | ""        | none       | none
+  spaces   | "  "      | none       | none
+  seven    | "7"       | 7          | 7
+  padded   | " 8 "     | 8          | 8
+  clock    | "9:00"    | 9          | none
+  thousand | "1,020"   | none       | 1020
+  spaced   | "1 020"   | none       | none
+}
+
+test "a row is accepted just when it has an hour, two counts, and then only blank cells" {
+  for size in 2..=5 {
+    for number in 0..Cell.all.size.pow(size) {
+      cells = List.filled_by(size, i => Cell.all[number / Cell.all.size.pow(i) % Cell.all.size])
+      expected: Reading = if cells.all(cell => cell.text.is_blank()) {
+        :accepted(Day {})
+      } else {
+        row_reading(cells) else :refused(:bad(1))
+      }
+
+      expect read_day(cells.map(cell => cell.text).join("\t")) == expected
+    }
+  }
+}
+
+fn row_reading(cells: [Cell]) -> Reading? {
+  if cells.size < 3 or cells[3..].any(cell => not cell.text.is_blank()) { return none }
+  day_with(try cells[0].hour, try cells[1].count, try cells[2].count)
+}

@@ -208,7 +208,7 @@ pub fn Field.entered(self, job: Job, units: Units, text: Str) -> Job? {
 
 // The number that a text spells, in hundredths. It's digits, with commas at every thousand or none,
 // and up to two decimals.
-spec fn hundredths_in(text: [u8]) -> Int? {
+pub spec fn hundredths_in(text: [u8]) -> Int? {
   (before, after) = text.trim().cut('.')
   (digits, decimals) = (before.filter(c => c != ','), after else [])
   if digits.size + decimals.size == 0 or decimals.size > 2 { return none }
