@@ -39,6 +39,7 @@ The brief leaves these open, and the owner has settled them. These must always h
   is a multiple of 5 s. With it off, nothing is rounded to 5 s.
 - Every wait, queue and outcome is for the times that flaggers are given.
 - Scrolling never changes a figure.
+- An accepted line that has a tab gives each end the count in its own cell.
 
 The rest say what the page does.
 
@@ -60,9 +61,13 @@ The rest say what the page does.
   junction A, junction B, the wait at A and the wait at B. The verdict names both junctions if both
   can be blocked. The limit never changes the turns.
 - **"Hourly counts" has a line for each hour:** the hour, as 7, 07, 7:00 or 07:00, and its counts from
-  A and B, with spaces or tabs between. Lines come in any order, and hours may be missing. The first
-  bad line or repeated hour is refused by its number, which counts blank lines too. A refused paste
-  outlasts a reload if it's at most 1,000 bytes. An accepted one comes back in order of its hours.
+  A and B. Lines come in any order, and hours may be missing. Blank lines are ignored, even with tabs.
+  The first bad line or repeated hour is refused by its number, which counts blank lines too. A
+  refused paste outlasts a reload if it's at most 1,000 bytes. An accepted one comes back in order of
+  its hours.
+- **A line that has a tab is a row of cells,** split at each tab. Its first three must be the hour and
+  the two counts, ignoring spaces around each, and any later ones must be blank. A line with no tab is
+  split at its spaces, so it can't show an empty cell: "8 1 020" is 1 from A and 20 from B.
 - **A window is an unbroken run of hours that work,** each judged alone, and may cross midnight. The
   longest is listed first, and then the earliest start. Midnight is written 0:00.
 - **A shift** may cross midnight, and equal hours mean all 24. It needs both hours, and a count for
@@ -183,8 +188,10 @@ site/src. The proofs share four gaps:
 - **A field takes exactly what's typed,** in the unit beside it, and changes nothing else. It accepts
   every plain number in its range that needs no rounding, with up to two decimals, and with commas at
   every thousand or none. It refuses all else, but an optional field may be blank. (entries.stet)
-- A paste that's accepted has a count for each line that isn't blank, and no others. Reading each
-  line, and which pastes are refused, are only tested. (counts.stet)
+- A paste that's accepted has a count for each line that isn't blank, and no others. **If the line has
+  a tab, A's count is the number in its second cell and B's is the one in its third,** and any later
+  cells are blank. Reading the hour, reading a line with no tab, and that every good paste is
+  accepted, are only tested. (counts.stet)
 - Switching units never changes the job. That a refused figure is still refused once it's converted
   is checked on every call. (worksheet.stet, entries.stet)
 - The text that's written for a link reads back as the same job and day. (link.stet)

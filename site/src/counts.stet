@@ -59,13 +59,23 @@ pub fn read_day(text: Str) -> Reading {
 }
 
 fn read_line(line: Str) -> Line? {
-  [hour, a, b] = line.words().list() else return none
+  [hour, a, b] = cells_of(line) else return none
   count = Count {
     a: (try Field.volume_a.entered(Job {}, :us, a)).volume_a,
     b: (try Field.volume_b.entered(Job {}, :us, b)).volume_b,
   }
 
-  Line { hour: try read_hour(hour), count }
+  Line { hour: try read_hour(hour.trim()), count }
+}
+
+// A spreadsheet's row has a tab between its cells, and may go on with blank ones. A line with no
+// tab can't show an empty cell, so its words are taken for its cells.
+fn cells_of(line: Str) -> List<Str> {
+  if not line.has('\t') { return line.words().list() }
+
+  var cells = line.split('\t').list()
+  if cells.size > 3 and cells[3..].all(cell => cell.is_blank()) { cells.truncate(3) }
+  cells
 }
 
 fn read_hour(word: Str) -> Hour? {

@@ -5,7 +5,13 @@ fn day_with(hour: Hour, a: Int, b: Int) -> Reading {
 }
 
 test "a line may be written in several ways" {
-  text = each("7 1200 0", "7:00\t1,200\t0", "07:00  1200.0 \t0\r\n", "\n \t\n 07 1200 0 \n\n")
+  text = each(
+    "7 1200 0",
+    "7:00\t1,200\t0",
+    "07:00  1200.0  0\r\n",
+    "07:00 \t 1200.0 \t0\r\n",
+    "\n \t\n 07 1200 0 \n\n",
+  )
   expect read_day(text) == day_with(7, 1200, 0)
 }
 
@@ -37,6 +43,7 @@ test "a bad line is refused by its number, which counts blank lines" {
     "14",
     "14 10",
     "14\t\t10",
+    "14  10 \t10",
     "14 10 10 10",
     "14,10,10",
     "Hour A B",
