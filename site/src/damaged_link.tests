@@ -1,3 +1,4 @@
+import random
 import test_tabs { BrowserTab, css, open_blank_tab, wait }
 
 with test_tabs
@@ -67,4 +68,79 @@ test "after a damaged link, the button plans for what's in the fields, and a rel
   tab.set_clipboard("")
   tab.click("Copy link")
   expect tab.copied() is some(copied) and copied.ends_with(address)
+}
+
+// A changed digit can give another job, so no digit is dropped or added.
+fn damaged(address: Str, edit rng: random.Rng) -> Text {
+  start = "/?job=".size
+  at = start + rng.below(address.size - start)
+  match rng.below(3) {
+    0 if not address[at].is_digit() => "{address.first_bytes(at)}{address[at + 1..]}"
+    1 => "{address.first_bytes(at)}){address[at..]}"
+    else => address.first_bytes(at)
+  }
+}
+
+// All that someone can do, short of pressing the button.
+type Move =
+  | type_figure
+  | type_mistake
+  | press_enter
+  | paste_day
+  | switch_units
+  | round
+  | jump
+  | reload
+
+fn make(tab: BrowserTab, move: Move) {
+  match move {
+    :type_figure => tab.type("Traffic from A", "600")
+    :type_mistake => tab.type("Traffic from A", "lots")
+    :press_enter => tab.press_in("Closure length", "enter")
+    :paste_day => tab.type("Hourly counts", "10 420 300")
+    :switch_units => tab.click("Meters")
+    :round => tab.click("Round times to 5 s")
+    :jump => tab.visit("{tab.address().cut('#').0}#card")
+    :reload => tab.reload()
+  }
+}
+
+test "however a link is damaged, nothing but the button brings a plan" {
+  set_time_limit(120s)
+  var rng = random.new(each(0..8))
+  tab = open(damaged(link_for_3000_ft(), edit rng))
+  var moves = Move.all.map(move => move)
+  rng.shuffle(edit moves)
+  for move in moves {
+    make(tab, move)
+    wait(1s)
+    expect_no_plan(tab)
+  }
+}
+
+test "the button's plan outlasts Back and a reload, even with the example's own figures" {
+  tab = open("/?job=")
+  tab.visit("/?job=#card")
+  tab.click(plan_button)
+  if each(false, true) {
+    tab.back()
+    wait(1s)
+  }
+
+  tab.reload()
+  expect phases(tab) == ["41 s", "29 s", "30 s", "29 s"]
+}
+
+test "a damaged link's refused fields start from the example too" {
+  tab = open("/?check=length&counts=7&job=%7B")
+  expect_no_plan(tab)
+  expect [tab.value("Closure length"), tab.value("Hourly counts")] == ["800", ""]
+}
+
+test "the button gives no plan for a figure that's refused" {
+  tab = open("/?job=%7B")
+  tab.type("Closure length", "30,00")
+  tab.click(plan_button)
+  tab.reload()
+  expect phases(tab).is_empty() and tab.is_visible("Check “Closure length” to see the plan.")
 }
