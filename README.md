@@ -40,6 +40,7 @@ The brief leaves these open, and the owner has settled them. These must always h
 - Every wait, queue and outcome is for the times that flaggers are given.
 - Scrolling never changes a figure.
 - An accepted line that has a tab gives each end the count in its own cell.
+- No plan is shown or printed from a damaged link until the user asks for one.
 
 The rest say what the page does.
 
@@ -92,6 +93,10 @@ The rest say what the page does.
 - **A queue that barely grows** has its rate rounded up to 1 veh/h, but its time to a junction goes
   by the exact rate. From 24 hours on, that's given as "after a day or more". The time can be many
   cycles early.
+- **A link that can't be read opens the example's fields, and no plan.** A notice takes the plan's
+  place, on the screen and on paper, and Print and Copy link are off. Only "Plan with these figures"
+  brings the plan back, for what's then in the fields. Until then the address stays as it came, so a
+  reload starts from the example again. An address with no job opens the example and its plan.
 - **Sliders are for a mouse and the keyboard.** A device with a touch screen has none, even if it has
   a mouse too, and a tap on the diagram picks a moment there. No slider follows a finger or a pen.
 - **The card goes on counting minutes past the hour,** as in 137:17.
@@ -221,6 +226,8 @@ site/src. The proofs share four gaps:
   within a hundredth if it's from the other units.
 - That scrolling changes nothing. A finger swipes from each control, in Chromium's touch emulation.
   No real phone or pen has been tried.
+- That a damaged link shows no plan until it's asked for. Links are damaged at random, and the page
+  is read on the screen and on paper after typing, pasting and reloading.
 - Playback, links old and new, printing, fitting a phone, and that generated jobs cause no panic.
 
 Each link is checked as it's opened. Its figures have to be in range, and its text has to be just

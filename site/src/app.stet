@@ -5,7 +5,7 @@ import ./form { JobForm, UnitSwitch }
 import ./limit_panel { LimitPanel, headline }
 import ./method { Method, PrintedFigures }
 import ./queue_panel { Queues, Verdict }
-import ./sharing { CopyLink }
+import ./sharing { CopyLink, DamagedLink }
 import ./shift_panel { ShiftBanner, ShiftPanel }
 import ./timing_panel { CycleBar, FlaggerCard }
 import ./traffic_panel { TrafficPanel }
@@ -18,10 +18,14 @@ view Page() {
     <main class="worksheet">
       <JobForm/>
       <div class="answers">
-        if worksheet.refused_labels.first() is some(label) {
-          <p class="panel unfinished" role="status">"Check “{label}” to see the plan."</p>
+        if worksheet.is_link_damaged {
+          <DamagedLink/>
+        } else {
+          if worksheet.refused_labels.first() is some(label) {
+            <p class="panel unfinished" role="status">"Check “{label}” to see the plan."</p>
+          }
+          <Results/>
         }
-        <Results/>
       </div>
     </main>
     <toasts.ToastList/>
@@ -38,7 +42,7 @@ view Masthead() {
     <div class="row tools">
       <UnitSwitch/>
       <CopyLink/>
-      <button disabled={worksheet.has_mistakes} on.click={Window.print()}>
+      <button disabled={not worksheet.has_plan} on.click={Window.print()}>
         <Icon name={icons.printer}/>"Print"
       </button>
     </div>

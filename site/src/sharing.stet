@@ -19,13 +19,17 @@ fn refused_counts() -> Text? {
 }
 
 fn update_address() {
+  // The address stays damaged too, or a reload would take the example for the person's job.
+  if worksheet.is_link_damaged { return }
+
   wanted = Link {
     job: worksheet.current,
     units: worksheet.shown_units,
     day: if worksheet.current_day.is_empty() { none } else { worksheet.current_day },
   }
 
-  is_up_to_date = worksheet.linked() == wanted
+  is_up_to_date = not worksheet.is_address_damaged()
+    and worksheet.linked() == wanted
     and worksheet.linked_mistakes() == worksheet.mistakes
     and worksheet.linked_refused_counts() == refused_counts()
   if is_up_to_date { return }
@@ -39,13 +43,21 @@ fn update_address() {
   }
 }
 
-pub view CopyLink() {
-  task warn_of_damage {
-    if router.query("job") is some(text) and Link.read(text) is none {
-      toasts.show("That link is damaged, so this is the example job.", kind: :error, duration: 0s)
-    }
+pub view DamagedLink() {
+  fn plan_with_figures() {
+    worksheet.accept_figures()
+    update_address()
   }
 
+  <div class="panel damaged">
+    <p role="alert">"That link is damaged, so the fields start from the example job."</p>
+    <button class="primary screen-only" on.click={plan_with_figures()}>
+      "Plan with these figures"
+    </button>
+  </div>
+}
+
+pub view CopyLink() {
   // Back can return to an address that was written before the latest changes.
   task follow_job {
     restart on worksheet.current,
@@ -69,7 +81,7 @@ pub view CopyLink() {
     }
   }
 
-  <button disabled={worksheet.has_mistakes} on.click={copy_address()}>
+  <button disabled={not worksheet.has_plan} on.click={copy_address()}>
     <Icon name={icons.link}/>"Copy link"
   </button>
 }

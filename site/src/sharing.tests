@@ -35,7 +35,7 @@ test "a half-filled form can't be shared" {
 
 test "a link that's cut short, or out of range, says so" {
   tab = open_tab("/?job=" + each(`{"job":{"len`, `{"job":{"speed":0},"units":"us"}`))
-  expect tab.is_visible("That link is damaged, so this is the example job.")
+  expect tab.is_visible("That link is damaged, so the fields start from the example job.")
   expect tab.value("Speed through it") == "25"
 }
 
@@ -44,7 +44,7 @@ test "a link with a letter missing says so, and doesn't fill in a figure of its 
   tab.type("Closure length", "3000")
   wait(1s)
   other = open_tab(tab.address().replace("length", "lenth"), browser: "phone")
-  expect other.is_visible("That link is damaged, so this is the example job.")
+  expect other.is_visible("That link is damaged, so the fields start from the example job.")
 }
 
 test "going back from a jump down the page loses no figures" {

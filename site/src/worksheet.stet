@@ -17,6 +17,9 @@ pub var current = linked().job
 pub var current_day = linked().day else Day {}
 pub var shown_units = linked().units
 
+// After a damaged link, nobody has given these figures until they ask for a plan with them.
+pub var is_link_damaged = is_address_damaged()
+
 // A field that has been typed in keeps its text, even if that's half finished. The address only
 // says which fields were refused, since their text could be of any length.
 var typed: Map<Field, Text> = Map.of(linked_mistakes(), field => (field, "?"))
@@ -47,20 +50,28 @@ pub live refused_labels: List<Text> = @mistakes.map(field => field.label)
 
 pub live has_mistakes = not @refused_labels.is_empty()
 
-// What the page's address stands for.
+pub live has_plan = not @is_link_damaged and not @has_mistakes
+
+pub fn is_address_damaged() -> Bool { router.query("job") is some(text) and Link.read(text) is none }
+
+// What the page's address stands for. A damaged one gives the example, with nothing refused.
 pub fn linked() -> Link {
   Link.read(router.query("job") else return example) else example
 }
 
 pub fn linked_mistakes() -> List<Field> {
+  if is_address_damaged() { return [] }
   names = router.query("check") else return []
   Field.all.filter(field => names.split(',').list().has(field.name))
 }
 
 pub fn linked_refused_counts() -> Text? {
+  if is_address_damaged() { return none }
   text = try router.query("counts")
   if read_day(text) is :refused(_) { text } else { none }
 }
+
+pub fn accept_figures() { @is_link_damaged = false }
 
 pub fn text_of(field: Field) -> Text {
   @typed.get(field) else field.written(@current, @shown_units)
