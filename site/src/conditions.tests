@@ -1,5 +1,8 @@
 // The page gives no figure without the condition that it holds on.
-import test_tabs { BrowserTab, css }
+import test_tabs { BrowserTab, css, open_blank_tab }
+import ./day { Count, Day }
+import ./job { Job, Length, foot }
+import ./link { Link }
 import ./samples { open_with_shift }
 
 with test_tabs
@@ -24,5 +27,40 @@ test "a longest closure says to measure again, if there's a junction and a lengt
     tab.set_printing(is_printing)
     expect tab.texts(css(".answer strong, .shift-limit dd")) == [longest, longest]
     for panel in ["#limit", "#shift"] { expect says(tab, panel, measure_again) == is_said }
+  }
+}
+
+const no_traffic = Count { a: 0, b: 0 }
+const usual = Count { a: 420, b: 300 }
+const too_much = Count { a: 1500, b: 900 }
+
+// The job, with each level of traffic in its fields and another in its
+// shift, so that neither can pass for the other.
+fn open_in_each_traffic(job: Job) -> BrowserTab {
+  (in_fields, in_shift) = each((no_traffic, too_much), (usual, no_traffic), (too_much, usual))
+  var day = Day {}
+  day.counts[10] = in_shift
+  link = Link {
+    job: in_fields.entered(Job { ..job, shift_start: 10, shift_end: 11 }),
+    units: :us,
+    day,
+  }
+
+  tab = open_blank_tab()
+  tab.set_reduced_motion(true)
+  tab.visit("/?job={link.text()}")
+  tab
+}
+
+test "each longest closure that there is says to measure again, just when there's a junction" {
+  junctions: (Length?, Length?) =
+    each((none, none), (1000 * foot, none), (none, 900 * foot), (100 * foot, 900 * foot))
+  tab = open_in_each_traffic(Job { junction_a: junctions.0, junction_b: junctions.1 })
+  for is_printing in [false, true] {
+    tab.set_printing(is_printing)
+    for (panel, figure) in [("#limit", ".answer strong"), ("#shift", ".shift-limit dd")] {
+      is_offered = tab.texts(css(figure))[0] != "None"
+      expect says(tab, panel, measure_again) == (is_offered and junctions != (none, none))
+    }
   }
 }
