@@ -61,6 +61,9 @@ The rest say what the page does.
   wait above "Longest wait allowed", if that's given. The page names the first obstacle of capacity,
   junction A, junction B, the wait at A and the wait at B. The verdict names both junctions if both
   can be blocked. The limit never changes the turns.
+- **A longest closure keeps each junction as far behind its flagger as was entered.** If there's a
+  junction, its panel and the shift's both say so, and to measure again if a flagger moves toward one.
+  Each leaves that out where its own longest closure is "None".
 - **"Hourly counts" has a line for each hour:** the hour, as 7, 07, 7:00 or 07:00, and its counts from
   A and B. Lines come in any order, and hours may be missing. Blank lines are ignored, even with tabs.
   The first bad line or repeated hour is refused by its number, which counts blank lines too. A

@@ -27,11 +27,24 @@ pub view LimitPanel(current: Job, longest: Limit, units: Units) {
         </button>
       }
     </div>
+    <MeasureAgain current={current} longest={longest}/>
     if longest != :nothing_fits(:capacity) {
       <LimitChart current={current} longest={longest} units={units}/>
     }
   </section>
 }
+
+// A longer closure moves its flaggers out, and the page can't know which way.
+pub view MeasureAgain(current: Job, longest: Limit) {
+  if has_junction(current) and longest is not :nothing_fits(_) {
+    <p>
+      "This keeps each junction as far behind its flagger as you entered. "
+      "If a flagger moves toward one, measure again."
+    </p>
+  }
+}
+
+fn has_junction(current: Job) -> Bool { End.all.any(end => current.junction(end) is not none) }
 
 pub fn headline(longest: Limit, units: Units) -> Text {
   match longest {
@@ -42,13 +55,12 @@ pub fn headline(longest: Limit, units: Units) -> Text {
 }
 
 pub fn explanation(current: Job, longest: Limit, units: Units) -> Text {
-  has_junction = End.all.any(end => current.junction(end) is not none)
   shortest = units.rounded_up(min_length)
   match longest {
     :up_to(_, :junction(end)) =>
       "Any longer, and a surge in the queue at {end.letter} would block its junction."
     :up_to(_, :wait(end)) => "Any longer, and the wait at {end.letter} would be over the limit."
-    :up_to(_, :capacity) if has_junction =>
+    :up_to(_, :capacity) if has_junction(current) =>
       "Any longer, and demand would exceed capacity. Up to here, no queue blocks a junction."
     :up_to(_, :capacity) => "Any longer, and demand would exceed capacity. Enter a junction to keep the queue clear of it."
     :nothing_fits(:junction(end)) => "Even at {shortest}, a surge in the queue at {end.letter} would block its junction. Try a quieter hour."

@@ -5,7 +5,7 @@ import ./day_panel { period_name }
 import ./entries { Field }
 import ./job { Job }
 import ./limit { Obstacle }
-import ./limit_panel { explanation, headline }
+import ./limit_panel { MeasureAgain, explanation, headline }
 import ./queue_panel { Banner }
 import ./shift { Draft, Failure, Shift }
 import ./shift_table { ShiftTable }
@@ -101,4 +101,5 @@ view ShiftLimit(planned: Shift, units: Units) {
       </button>
     }
   </div>
+  <MeasureAgain current={planned.job} longest={@longest.limit}/>
 }
