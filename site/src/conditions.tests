@@ -1,5 +1,5 @@
 // The page gives no figure without the condition that it holds on.
-import test_tabs { BrowserTab, css, open_blank_tab }
+import test_tabs { BrowserTab, css, open_blank_tab, open_tab }
 import ./day { Count, Day }
 import ./job { Job, Length, foot }
 import ./link { Link }
@@ -28,6 +28,36 @@ test "a longest closure says to measure again, if there's a junction and a lengt
     expect tab.texts(css(".answer strong, .shift-limit dd")) == [longest, longest]
     for panel in ["#limit", "#shift"] { expect says(tab, panel, measure_again) == is_said }
   }
+}
+
+fn hold_warning(minutes: Int) -> Text {
+  "Holding a turn makes the other end wait longer, and can break the limit of {minutes} min."
+}
+
+test "a limit on waiting is promised only if no turn is held, and flaggers are told so" {
+  (minutes, longest) = each((2, "988 ft"), (5, "1,171 ft"))
+  tab = open_with_shift("10 420 300", 10, 11)
+  expect not tab.has_text(css("main"), "Nobody waits") and not tab.has_text(css("main"), "Holding")
+
+  tab.type("Longest wait allowed", "{minutes}")
+  for is_printing in [false, true] {
+    tab.set_printing(is_printing)
+    expect tab.has_text(css(".verdict"), "Nobody waits over {minutes} min if no turn is held.")
+    for panel in ["#card", "#shift-table"] {
+      expect says(tab, panel, hold_warning(minutes)) and tab.has_text(css(panel), "lasts 3:00.")
+    }
+
+    expect tab.texts(css("#queue-b dd"))[1] == "1 min 42 s"
+    expect tab.texts(css(".answer strong")) == [longest]
+  }
+}
+
+test "over capacity no turn is held, so the card has no warning about it" {
+  tab = open_tab("/")
+  tab.type("Longest wait allowed", "2")
+  tab.type("Traffic from A", "900")
+  expect tab.is_visible("Demand exceeds capacity.") and tab.is_visible("End each turn on time,")
+  expect not tab.has_text(css("#card"), "Holding")
 }
 
 const no_traffic = Count { a: 0, b: 0 }
