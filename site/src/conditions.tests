@@ -1,7 +1,7 @@
 // The page gives no figure without the condition that it holds on.
 import test_tabs { BrowserTab, css, open_blank_tab, open_tab }
 import ./day { Count, Day }
-import ./job { Job, Length, foot }
+import ./job { Job, Length, WaitLimit, foot }
 import ./link { Link }
 import ./samples { open_with_shift }
 
@@ -91,6 +91,26 @@ test "each longest closure that there is says to measure again, just when there'
     for (panel, figure) in [("#limit", ".answer strong"), ("#shift", ".shift-limit dd")] {
       is_offered = tab.texts(css(figure))[0] != "None"
       expect says(tab, panel, measure_again) == (is_offered and junctions != (none, none))
+    }
+  }
+}
+
+// A limit of 1 min is broken even with no turn held, and flaggers are still warned.
+test "whichever panel says to hold a turn also warns of the limit, just when there's one" {
+  wait_limit: WaitLimit? = each(none, 1, 60)
+  tab = open_in_each_traffic(Job { wait_limit })
+  for is_printing in [false, true] {
+    tab.set_printing(is_printing)
+    panels = tab.texts(css(".panel, .verdict"))
+    expect panels.any(panel => panel.contains("hold SLOW"))
+    for panel in panels {
+      if wait_limit is some(minutes) {
+        expect panel.contains(hold_warning(minutes)) == panel.contains("hold SLOW")
+        expect panel.contains("Nobody waits")
+          == panel.contains("Nobody waits over {minutes} min if no turn is held.")
+      } else {
+        expect not panel.contains("Holding") and not panel.contains("Nobody waits")
+      }
     }
   }
 }
