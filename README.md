@@ -57,6 +57,8 @@ The rest say what the page does.
   card says to tell them then too. The waits and queues count on each queue being cleared. Over
   capacity, each turn ends on time, even with vehicles waiting. Held turns get no allowance of their
   own.
+- **A limit on waiting is promised only "if no turn is held".** When there's a limit, the card and the
+  shift's table warn that holding a turn can break it, wherever they say to hold one.
 - **A closure works** if it keeps up, both junctions are clear, and no end with traffic has a longest
   wait above "Longest wait allowed", if that's given. The page names the first obstacle of capacity,
   junction A, junction B, the wait at A and the wait at B. The verdict names both junctions if both
@@ -231,6 +233,8 @@ site/src. The proofs share four gaps:
   No real phone or pen has been tried.
 - That a damaged link shows no plan until it's asked for. Links are damaged at random, and the page
   is read on the screen and on paper after typing, pasting and reloading.
+- That the page says to measure a junction again, and that holding a turn can break the limit on
+  waiting, just where each applies. Both are read on the screen and on paper.
 - Playback, links old and new, printing, fitting a phone, and that generated jobs cause no panic.
 
 Each link is checked as it's opened. Its figures have to be in range, and its text has to be just

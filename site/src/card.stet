@@ -1,7 +1,7 @@
 // The words and times on the flaggers' card.
 import fields
 import ./cycle { Cycle, Phase, Span, is_in_lane }
-import ./job { End, truck_space }
+import ./job { End, WaitLimit, truck_space }
 import ./queues
 import ./units { duration, seconds_in, seconds_on, stopwatch }
 
@@ -62,8 +62,9 @@ fn step(span: Span) -> Step {
   }
 }
 
-// How long a turn may last in all, if it's held for a queue, and how long both ends then show STOP.
-pub data Hold { longest_turn: Text, all_stop: Text }
+// How long a turn may last in all, if it's held for a queue, how long both ends then show STOP, and
+// the limit on waiting that holding it can break.
+pub data Hold { longest_turn: Text, all_stop: Text, wait_limit: WaitLimit? }
 
 // Over capacity a queue never goes, so no turn is held.
 pub fn hold(plan: Cycle) -> Hold? {
@@ -72,6 +73,7 @@ pub fn hold(plan: Cycle) -> Hold? {
     seconds_on(written.longest_turn) == plan.job.greatest_turn()
       and seconds_in(written.all_stop) == steps(plan)[1].lasts()
       and seconds_in(written.all_stop) == steps(plan)[3].lasts()
+      and written.wait_limit == plan.job.wait_limit
   }
 
   // Rounding never lets a turn be held past the longest that was entered.
@@ -84,6 +86,7 @@ pub fn hold(plan: Cycle) -> Hold? {
   Hold {
     longest_turn: stopwatch(plan.job.greatest_turn()),
     all_stop: duration(plan.job.clearance()),
+    wait_limit: plan.job.wait_limit,
   }
 }
 

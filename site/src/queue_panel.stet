@@ -28,7 +28,9 @@ pub view Verdict(plan: Cycle, is_beside_shift: Bool, children: view()) {
         none => {
           <strong>"This closure keeps up. "</strong>
           "Both queues empty at every turn."
-          if plan.job.wait_limit is some(minutes) { " Nobody waits over {minutes} min." }
+          if plan.job.wait_limit is some(minutes) {
+            " Nobody waits over {minutes} min if no turn is held."
+          }
         }
         some(:junction(_)) => {
           blocked = End.all.filter(end => limit.blocks_junction(plan, end)).map(end => end.letter)

@@ -144,8 +144,9 @@ test "there's no verdict while a field is wrong" {
 test "the verdict names the first wait that's over the limit, and the turns don't change" {
   tab = open_tab("/")
   tab.type("Longest wait allowed", "2")
-  expect tab.texts(css(".verdict p"))
-    == ["This closure keeps up. Both queues empty at every turn. Nobody waits over 2 min."]
+  expect tab.texts(css(".verdict p")) == [
+    "This closure keeps up. Both queues empty at every turn. Nobody waits over 2 min if no turn is held.",
+  ]
   expect tab.texts(css(".phases dd")) == ["41 s", "29 s", "30 s", "29 s"]
 
   tab.type("Longest wait allowed", "1")

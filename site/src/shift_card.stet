@@ -86,6 +86,7 @@ pub fn hold(shift: Shift) -> Hold? {
   claim if result is some(written) {
     seconds_on(written.longest_turn) == shift.job.greatest_turn()
       and seconds_in(written.all_stop) == shift.job.clearance()
+      and written.wait_limit == shift.job.wait_limit
   }
 
   claim if result is some(written) and shift.job.is_rounded() {

@@ -81,6 +81,9 @@ pub view HowToHold(hold: Hold, lead: Str, delayed: Str) {
     <strong>"Both ends still show STOP for the whole {hold.all_stop}, "</strong>
     "counted from when the paddle really turns."
   </p>
+  if hold.wait_limit is some(minutes) {
+    <p>"Holding a turn makes the other end wait longer, and can break the limit of {minutes} min."</p>
+  }
 }
 
 pub view ClockWarning() {
