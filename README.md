@@ -17,13 +17,6 @@ or sent, and it prints with a card for the flaggers, and a table for their shift
     stet test --thorough --scripts    # some tests need Chromium
     stet release                      # writes the site to site/dist
 
-## Open questions
-
-- May rounding ever shorten the time for STOP? The ticket asks for it "as close to its unrounded time
-  as you can", and the nearest multiple to 31 s is 30 s. But that takes a second from the safety
-  margin, and with a margin under 2 s such rounding can let opposing vehicles into the lane together.
-  So STOP is always rounded up, here to 35 s. A crew that accepts less can lower "Safety margin".
-
 ## Rules
 
 The brief leaves these open, and the owner has settled them. These must always hold:
@@ -37,6 +30,8 @@ The brief leaves these open, and the owner has settled them. These must always h
 - An hour that starts or ends with a queue left over never has a waiting time.
 - With "Round times to 5 s" on, every time on the card, and every turn and STOP in the shift's table,
   is a multiple of 5 s. With it off, nothing is rounded to 5 s.
+- Rounding never shortens STOP. So 31 s becomes 35 s, and a crew that accepts less can lower "Safety
+  margin".
 - Every wait, queue and outcome is for the times that flaggers are given.
 - Scrolling never changes a figure.
 - An accepted line that has a tab gives each end the count in its own cell.
@@ -62,7 +57,8 @@ The rest say what the page does.
 - **A closure works** if it keeps up, both junctions are clear, and no end with traffic has a longest
   wait above "Longest wait allowed", if that's given. The page names the first obstacle of capacity,
   junction A, junction B, the wait at A and the wait at B. The verdict names both junctions if both
-  can be blocked. The limit never changes the turns.
+  can be blocked. So where a junction can be blocked, neither the verdict nor the shift's table says
+  whether a wait is over the limit too. The limit never changes the turns.
 - **A longest closure keeps each junction as far behind its flagger as was entered.** If there's a
   junction, its panel and the shift's both say so, and to measure again if a flagger moves toward one.
   Each leaves that out where its own longest closure is "None".
@@ -78,15 +74,18 @@ The rest say what the page does.
   longest is listed first, and then the earliest start. Midnight is written 0:00.
 - **A shift** may cross midnight, and equal hours mean all 24. It needs both hours, and a count for
   each hour in it. Its longest closure is the least of its hours', in whole feet or meters, and is
-  set by the first hour that has it. If every length works, no hour sets it.
+  set by the first hour that has it. If every length works, no hour sets it. A shift isn't judged at
+  the change of hour, where a sharp rise in traffic can meet the last hour's times, and queue further
+  back than either hour does.
 - **When there's a shift's table, the top of the page has two verdicts,** on the screen and on paper.
   One says that it's for the traffic fields, and the other is the shift's.
 - **Queues are left over only in the shift's table.** A shift starts with none. An hour that's over
   capacity leaves each end's hourly growth to the next, which is planned with those vehicles added.
   If that hour keeps up, it's "Clearing a queue", whatever its junctions and waits, and leaves none.
   Once a sum passes 3,000, that hour and the rest are "Too much traffic to plan", with no times, and
-  no figure for what's left. Flaggers then keep to the last times above it in the table. Turns end on
-  time in all of those hours, and are held in the others. "Clearing a queue" warns of no junction.
+  no figure for what's left. Flaggers then keep to the last times above it in the table, even if those
+  pass few of one end's vehicles. Turns end on time in all of those hours, and are held in the others.
+  "Clearing a queue" warns of no junction.
 - **Demand exceeds capacity** when no turns of 10 to 180 s keep up with both ends. The busier end
   then gets 180 s, and the other a share in proportion to its traffic.
 - **If either end is over capacity,** neither is given a waiting time or a queue length.
@@ -105,6 +104,8 @@ The rest say what the page does.
 - **Sliders are for a mouse and the keyboard.** A device with a touch screen has none, even if it has
   a mouse too, and a tap on the diagram picks a moment there. No slider follows a finger or a pen.
 - **The card goes on counting minutes past the hour,** as in 137:17.
+- **A longest closure of "None" always says "Try a quieter hour",** even for a junction so near that
+  no hour with traffic at that end can work.
 - **A longest closure between 10 m and 33 ft is "None" in feet,** since no whole number of feet that
   can be entered works.
 - **The assumed figures haven't been checked in the field,** or against any agency's manual. They're
