@@ -1,6 +1,6 @@
 .player { display: flex; flex: 0 1 30rem; align-items: center; gap: 0.75rem; }
 .time { flex: 1; width: 3rem; min-width: 0; }
-.player button { flex: none; width: 5.2rem; }
+.player button { flex: none; width: 5.2rem; margin-inline-start: auto; }
 
 .moment {
   min-width: 8.2rem;
