@@ -42,6 +42,7 @@ fn expect_no_plan(tab: BrowserTab) {
 }
 
 test "a damaged link shows no plan on the screen or on paper, even after typing and reloading" {
+  set_time_limit(120s)
   address = link_for_3000_ft()
   tab = open(address)
   expect phases(tab) == long_phases

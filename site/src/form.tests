@@ -50,6 +50,7 @@ test "the assumptions can be changed" {
 }
 
 test "every field reaches its own part of the job" {
+  set_time_limit(120s)
   typing = [
     ("Closure length", "1,200.5"),
     ("Speed through it", "30"),

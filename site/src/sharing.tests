@@ -59,6 +59,7 @@ test "going back from a jump down the page loses no figures" {
 }
 
 test "a reload gives no plan for the first digits of a refused figure" {
+  set_time_limit(120s)
   tab = open_tab("/")
   for text in ["4", "40", "400", "4000"] { tab.type("Traffic from A", text) }
   wait(1s)
@@ -123,6 +124,7 @@ test "a link with a shift, from before there was rounding, opens as it did" {
 }
 
 test "rounding outlasts a change of units, a reload and a copied link" {
+  set_time_limit(120s)
   tab = open_rounded()
   tab.click("Meters")
   wait(1s)

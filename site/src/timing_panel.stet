@@ -82,7 +82,9 @@ pub view HowToHold(hold: Hold, lead: Str, delayed: Str) {
     "counted from when the paddle really turns."
   </p>
   if hold.wait_limit is some(minutes) {
-    <p>"Holding a turn makes the other end wait longer, and can break the limit of {minutes} min."</p>
+    <p>
+      "Holding a turn makes the other end wait longer, and can break the limit of {minutes} min."
+    </p>
   }
 }
 

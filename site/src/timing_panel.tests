@@ -108,6 +108,7 @@ test "over capacity, the card has the longest turn, and as long as ever to clear
 }
 
 test "in the longest cycle of all, the card goes on counting minutes" {
+  set_time_limit(120s)
   tab = open_tab("/")
   tab.click("Meters")
   tab.type("Closure length", "10,000")

@@ -52,7 +52,9 @@ pub live has_mistakes = not @refused_labels.is_empty()
 
 pub live has_plan = not @is_link_damaged and not @has_mistakes
 
-pub fn is_address_damaged() -> Bool { router.query("job") is some(text) and Link.read(text) is none }
+pub fn is_address_damaged() -> Bool {
+  router.query("job") is some(text) and Link.read(text) is none
+}
 
 // What the page's address stands for. A damaged one gives the example, with nothing refused.
 pub fn linked() -> Link {
