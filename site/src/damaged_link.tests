@@ -145,3 +145,23 @@ test "the button gives no plan for a figure that's refused" {
   tab.reload()
   expect phases(tab).is_empty() and tab.is_visible("Check “Closure length” to see the plan.")
 }
+
+test "the button gives no plan for a paste that's refused, and a reload keeps the paste" {
+  tab = open("/?job=%7B")
+  tab.click("Meters")
+  tab.paste("Hourly counts", "7\t560\t")
+  expect tab.has_text(css("#advice-counts"), "Line 1 needs")
+  expect_no_plan(tab)
+
+  tab.click(plan_button)
+  for is_reloaded in [false, true] {
+    if is_reloaded { tab.reload() }
+    expect tab.is_visible("Check “Hourly counts” to see the plan.") and not tab.is_visible(notice)
+    expect tab.value("Closure length") == "243.84" and tab.value("Hourly counts") == "7\t560\t"
+    expect tab.has_text(css("#advice-counts"), "Line 1 needs")
+  }
+
+  tab.type("Hourly counts", "7\t560\t380")
+  expect phases(tab) == ["41 s", "29 s", "30 s", "29 s"]
+  expect tab.texts(css(".windows li")) == ["No hour works"]
+}

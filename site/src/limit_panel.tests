@@ -56,6 +56,18 @@ test "there's no length to use if none works, or if all do" {
   expect answer(tab)[0] == "At least 32,808 ft" and not tab.is_visible("Use this length")
 }
 
+test "in meters, the range of lengths has its own ends" {
+  tab = open_tab("/")
+  tab.click("Meters")
+  tab.type("Traffic from A", "2,000")
+  expect answer(tab) == ["None", "Even at 10 m, demand would exceed capacity. Try a quieter hour."]
+
+  tab.type("Junction behind A", "")
+  tab.type("Traffic from A", "20")
+  tab.type("Traffic from B", "20")
+  expect answer(tab)[0] == "At least 10,000 m"
+}
+
 test "an end with no trucks, or no traffic, needs no room for a truck" {
   tab = open_tab("/")
   tab.type("Junction behind B", "50")

@@ -97,6 +97,26 @@ test "a link has the day, the shift and the limit" {
   expect other.value("Hourly counts").lines().size == 12 and other.is_visible("878 ft")
 }
 
+test "a copied link spells out the job in just this way" {
+  tab = open_rounded()
+  tab.click("Meters")
+  tab.type("Junction behind B", "250")
+  tab.type("Longest wait allowed", "2")
+  tab.type("Shift starts", "22")
+  tab.type("Shift ends", "2")
+  expect tab.texts(css(".phases dd")) == ["45 s", "30 s", "35 s", "30 s"]
+  expect tab.texts(css(".answer strong, .answer p"))
+    == ["256 m", "Any longer, and the wait at B would be over the limit."]
+
+  tab.click("Copy link")
+  copied = tab.copied() else panic("nothing was copied")
+  expect (copied.cut('?').1 else "").percent_decode()
+    == `job={"job":{"length":243840000,"speed":40233600000,"truck_percent":10,"volume_a":420,`
+      + `"volume_b":300,"junction_a":304800000,"junction_b":250000000,"margin":5,"start_up":3,`
+      + `"shortest_turn":10,"longest_turn":180,"car_gap":16,"truck_gap":25,"surge_percent":50,`
+      + `"wait_limit":2,"shift_start":22,"shift_end":2,"rounding":5},"units":"metric"}`
+}
+
 test "a link from before there were days opens as it did, with the new fields blank" {
   tab = open_tab(
     `/?job={"job":{"length":243840000,"speed":40233600000,"truck_percent":10,"volume_a":600,`
@@ -181,6 +201,24 @@ test "a refused line of counts hides the plan until it's mended, even after a re
   wait(1s)
   tab.reload()
   expect tab.is_visible("This closure keeps up.")
+}
+
+test "several refusals outlast a reload together, and are asked for in the form's order" {
+  tab = open_with_counts("7 1 1\n7 2 2")
+  tab.type("Closure length", "20")
+  tab.type("Traffic from B", "lots")
+  wait(1s)
+  tab.reload()
+  expect [tab.value("Closure length"), tab.value("Traffic from B")] == ["?", "?"]
+  expect tab.value("Hourly counts") == "7 1 1\n7 2 2" and tab.is_visible("Line 2 repeats 7:00.")
+
+  mending = [("Closure length", "800"), ("Traffic from B", "300"), ("Hourly counts", "")]
+  for (label, text) in mending {
+    expect tab.is_visible("Check “{label}” to see the plan.")
+    tab.type(label, text)
+  }
+
+  expect tab.texts(css(".phases dd")) == ["41 s", "29 s", "30 s", "29 s"]
 }
 
 test "a refused paste that's too long for the address is still refused after a reload" {

@@ -44,6 +44,24 @@ test "a shift's longest closure is the least of its hours', and a foot more fail
   expect longest(tab)[0] == "334 m"
 }
 
+test "with no junction, capacity sets a shift's longest closure, and a meter more fails" {
+  tab = open_with_shift("10 420 300\n11 480 320", 10, 12)
+  tab.type("Junction behind A", "")
+  tab.click("Meters")
+  why =
+    "Any longer, and demand would exceed capacity. Enter a junction to keep the queue clear of it."
+  expect tab.texts(css(".answer strong, .answer p")) == ["1,564 m", why]
+  expect longest(tab) == ["1,195 m", "Set by 11:00. {why}"]
+
+  tab.click("Use the shift’s length")
+  expect tab.value("Closure length") == "1,195" and verdict(tab) == ["This shift works."]
+  expect tab.texts(css(".phases dd")) == ["141 s", "114 s", "102 s", "114 s"]
+
+  tab.type("Closure length", "1,196")
+  expect tab.is_visible("This closure keeps up.")
+  expect verdict(tab) == ["This shift first fails at 11:00. Demand exceeds capacity."]
+}
+
 test "a shift is held to the limit on waiting" {
   tab = open_with_shift(sample_day, 10, 14)
   tab.type("Longest wait allowed", "2")

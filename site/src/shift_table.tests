@@ -149,6 +149,28 @@ test "a rounded hour with too much traffic keeps to the last times, on the scree
   expect instructions(tab) == [changing, keeping, ending, clock_warning] and tab.is_visible(keeping)
 }
 
+test "a shift with every kind of hour has each one's color, and every instruction in order" {
+  tab = open_with_shift("6 250 180\n7 820 560\n8 300 200\n9 3000 100\n10 1500 100", 6, 11)
+  tab.click(rounding_switch)
+  tab.type("Longest wait allowed", "3")
+  expect cells(tab, 8, 9)
+    == ["Works", "Over capacity", "Clearing a queue", "Over capacity", "Too much traffic to plan"]
+  expect tab.texts(css("#shift-table .bad")) == cells(tab, 8, 9)[1..]
+  expect cells(tab, 5, 6)
+    == ["Hold for a queue", "End on time", "End on time", "End on time", "End on time"]
+  expect cells(tab, 1, 4)[2] == "425 at A, 281 at B | 45 s | 30 s"
+  expect cells(tab, 9, 10)[3] == "1,985 at A, 60 at B"
+  expect instructions(tab) == [
+    changing,
+    holding[0],
+    holding[1].replace("29 s", "30 s"),
+    "Holding a turn makes the other end wait longer, and can break the limit of 3 min.",
+    keeping,
+    ending,
+    clock_warning,
+  ]
+}
+
 test "an hour whose wait is over the limit says so, and keeps its times" {
   tab = open_with_shift(sample_day, 12, 13)
   tab.type("Longest wait allowed", "1")
