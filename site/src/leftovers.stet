@@ -2,6 +2,7 @@
 import ./cycle { Cycle }
 import ./day { Count }
 import ./job { End, Job, Volume }
+import ./limit { Obstacle }
 import ./queues
 import ./shift { Shift }
 
@@ -22,6 +23,33 @@ pub fn Stage.left(self) -> Count {
 
 fn growth(cycle: Cycle, end: End) -> Volume {
   if queues.outlook(cycle, end) is :overloaded(queue) { queue.vehicles_an_hour } else { 0 }
+}
+
+// What can become of an hour in a shift.
+pub type HourKind =
+  | works
+  | stopped_by(Obstacle)
+  | clearing  // It starts with a queue left over, and leaves none.
+  | too_much  // It has no stage, since its sum or an earlier one passes 3,000.
+
+// Whether its queues empty at every turn, so that it has a waiting time and its turns can be held.
+pub table is_steady(kind: HourKind) -> Bool {
+  :works                    => true
+  :stopped_by(:junction(_)) => true
+  :stopped_by(:wait(_))     => true
+  :stopped_by(:capacity)    => false
+  :clearing                 => false
+  :too_much                 => false
+}
+
+pub fn Stage.kind(self) -> HourKind {
+  claim result != :too_much
+  claim (result == :clearing) == (@carried != no_queue and @left() == no_queue)
+  claim (result == :works) == (@carried == no_queue and limit.obstacle(@cycle) is none)
+  claim is_steady(result) == (@carried == no_queue and @left() == no_queue)
+
+  if @carried != no_queue and @cycle.keeps_up() { return :clearing }
+  :stopped_by(limit.obstacle(@cycle) else return :works)
 }
 
 spec fn left_before(stages: [Stage], index: Int) -> Count {

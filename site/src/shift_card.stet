@@ -1,9 +1,10 @@
 // The words and times in the flaggers' table for a shift.
 import fields
 import ./card { Hold }
+import ./cycle { Cycle }
 import ./day { Count }
 import ./job { End, Hour, truck_space }
-import ./leftovers { Stage, no_queue, stages }
+import ./leftovers { HourKind, Stage, is_steady, no_queue, stages }
 import ./limit
 import ./queues
 import ./shift { Shift }
@@ -11,23 +12,22 @@ import ./units { duration, in_seconds, seconds_in, seconds_on, time_of_day }
 
 pub const hold_turns = "Hold for a queue"
 pub const end_turns = "End on time"
-pub const working = "Works"
-const clearing = "Clearing a queue"
-pub const too_much = "Too much traffic to plan"
 const no_figure = "—"
 
-// The defaults are for an hour that can't be planned.
+// An hour's kind, and the text of each of its cells. The page goes by the kind, and only shows the
+// text.
 pub data Row {
+  kind: HourKind,
   hour: Text,
-  traffic: Text = no_figure,
-  turn_a: Text = no_figure,
-  turn_b: Text = no_figure,
-  all_stop: Text = no_figure,
-  flaggers: Text = end_turns,
-  wait_a: Text = no_figure,
-  wait_b: Text = no_figure,
-  outcome: Text = too_much,
-  left: Text = "Not known",
+  traffic: Text,
+  turn_a: Text,
+  turn_b: Text,
+  all_stop: Text,
+  flaggers: Text,
+  wait_a: Text,
+  wait_b: Text,
+  outcome: Text,
+  left: Text,
 }
 
 pub Row is fields.Fields
@@ -47,6 +47,9 @@ pub fn rows(shift: Shift) -> List<Row> {
     }
   }
 
+  // The instructions under the table go by each hour's kind, so its mark has to agree with that.
+  claim every row in result { (row.flaggers == hold_turns) == is_steady(row.kind) }
+
   // Whichever hour's times are in use, both ends show STOP for long enough to get a truck out, and
   // then for the margin.
   claim every i in 0..planned.size {
@@ -63,7 +66,8 @@ pub fn rows(shift: Shift) -> List<Row> {
     if i < planned.size {
       row == planned_row(shift.slots[i].hour, planned[i])
     } else {
-      row.outcome == too_much
+      row.kind == :too_much
+        and row.outcome == "Too much traffic to plan"
         and row.turn_a == no_figure
         and row.turn_b == no_figure
         and row.all_stop == no_figure
@@ -73,7 +77,7 @@ pub fn rows(shift: Shift) -> List<Row> {
   found = stages(shift)
   List.filled_by(shift.slots.size, i => {
     hour = shift.slots[i].hour
-    if i < found.size { planned_row(hour, found[i]) } else { Row { hour: time_of_day(hour) } }
+    if i < found.size { planned_row(hour, found[i]) } else { unplanned_row(hour) }
   })
 }
 
@@ -93,18 +97,21 @@ pub fn hold(shift: Shift) -> Hold? {
     seconds_on(written.longest_turn) % 5 == 0 and seconds_in(written.all_stop) % 5 == 0
   }
 
-  card.hold((try stages(shift).first_where(is_steady)).cycle)
+  card.hold((try stages(shift).first_where(stage => is_steady(stage.kind()))).cycle)
 }
 
 fn planned_row(hour: Hour, stage: Stage) -> Row {
   claim seconds_in(result.turn_a) == stage.cycle.turns.a
   claim seconds_in(result.turn_b) == stage.cycle.turns.b
   claim seconds_in(result.all_stop) == stage.cycle.job.clearance()
-  claim (result.outcome == clearing) == (stage.carried != no_queue and stage.left() == no_queue)
-  claim (result.outcome == working)
+  claim result.kind == stage.kind()
+  claim (result.outcome == "Clearing a queue")
+    == (stage.carried != no_queue and stage.left() == no_queue)
+  claim (result.outcome == "Works")
     == (stage.carried == no_queue and limit.obstacle(stage.cycle) is none)
 
-  // Any other hour holds its turns, and has the longest wait of each end that has traffic.
+  // An hour with no queue left over holds its turns, and has the longest wait of each end that has
+  // traffic.
   claim if stage.carried == no_queue and stage.left() == no_queue {
     result.flaggers == hold_turns and every end: End {
       stage.cycle.job.volume(end) == 0
@@ -113,33 +120,51 @@ fn planned_row(hour: Hour, stage: Stage) -> Row {
     }
   }
 
-  cycle = stage.cycle
+  (cycle, kind) = (stage.cycle, stage.kind())
   Row {
+    kind,
     hour: time_of_day(hour),
     traffic: at_each_end(Count { a: cycle.job.volume_a, b: cycle.job.volume_b }),
     turn_a: in_seconds(cycle.turns.a),
     turn_b: in_seconds(cycle.turns.b),
     all_stop: duration(cycle.job.clearance()),
-    flaggers: if is_steady(stage) { hold_turns } else { end_turns },
-    wait_a: longest_wait(stage, :a),
-    wait_b: longest_wait(stage, :b),
-    outcome: outcome(stage),
+    flaggers: if is_steady(kind) { hold_turns } else { end_turns },
+    wait_a: longest_wait(kind, cycle, :a),
+    wait_b: longest_wait(kind, cycle, :b),
+    outcome: outcome(kind),
     left: if stage.left() == no_queue { "None" } else { at_each_end(stage.left()) },
   }
 }
 
-fn is_steady(stage: Stage) -> Bool { stage.carried == no_queue and stage.cycle.keeps_up() }
-
-fn longest_wait(stage: Stage, end: End) -> Text {
-  if not is_steady(stage) { return no_figure }
-  if stage.cycle.job.volume(end) == 0 { return "No traffic" }
-  duration(queues.held_seconds(stage.cycle, end))
+fn unplanned_row(hour: Hour) -> Row {
+  Row {
+    kind: :too_much,
+    hour: time_of_day(hour),
+    traffic: no_figure,
+    turn_a: no_figure,
+    turn_b: no_figure,
+    all_stop: no_figure,
+    flaggers: end_turns,
+    wait_a: no_figure,
+    wait_b: no_figure,
+    outcome: outcome(:too_much),
+    left: "Not known",
+  }
 }
 
-fn outcome(stage: Stage) -> Text {
-  if stage.carried != no_queue and stage.cycle.keeps_up() { return clearing }
-  obstacle = limit.obstacle(stage.cycle) else return working
-  obstacle.label()
+pub fn outcome(kind: HourKind) -> Text {
+  match kind {
+    :works => "Works"
+    :stopped_by(obstacle) => obstacle.label()
+    :clearing => "Clearing a queue"
+    :too_much => "Too much traffic to plan"
+  }
+}
+
+fn longest_wait(kind: HourKind, cycle: Cycle, end: End) -> Text {
+  if not is_steady(kind) { return no_figure }
+  if cycle.job.volume(end) == 0 { return "No traffic" }
+  duration(queues.held_seconds(cycle, end))
 }
 
 fn at_each_end(vehicles: Count) -> Text {

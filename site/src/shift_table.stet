@@ -1,7 +1,8 @@
 // The table that the flaggers follow through a shift.
 import extra/data_table
+import ./leftovers { is_steady }
 import ./shift { Shift }
-import ./shift_card { end_turns, hold_turns, too_much, working }
+import ./shift_card { end_turns, hold_turns, outcome }
 import ./timing_panel { ClockWarning, HowToHold }
 
 pub view ShiftTable(planned: Shift) {
@@ -29,7 +30,7 @@ pub view ShiftTable(planned: Shift) {
         <span
           class.hour={field == "hour"}
           class.unbroken={field is "traffic" | "turn_a" | "turn_b" | "all_stop" | "left"}
-          class.bad={field == "outcome" and row.outcome != working}
+          class.bad={field == "outcome" and row.kind != :works}
         >
           {@hours.cell_text(row, field)}
         </span>
@@ -46,13 +47,13 @@ pub view ShiftTable(planned: Shift) {
         delayed="turn"
       />
     }
-    if @rows.any(row => row.outcome == too_much) {
+    if @rows.any(row => row.kind == :too_much) {
       <p>
-        <strong>"In an hour marked “{too_much}”, "</strong>
+        <strong>"In an hour marked “{outcome(:too_much)}”, "</strong>
         "keep to the last times above it, and end turns on time."
       </p>
     }
-    if @rows.any(row => row.flaggers == end_turns) {
+    if @rows.any(row => not is_steady(row.kind)) {
       <p>
         <strong>"In an hour marked “{end_turns}”, "</strong>
         "end each turn on time, even with vehicles waiting."
