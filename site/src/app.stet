@@ -2,7 +2,7 @@ import icons { Icon }
 import widgets/toasts
 import ./day_panel { DayPanel }
 import ./form { JobForm, UnitSwitch }
-import ./limit_panel { LimitPanel, headline }
+import ./limit_panel { LimitPanel }
 import ./method { Method, PrintedFigures }
 import ./queue_panel { Queues, Verdict }
 import ./sharing { CopyLink, DamagedLink }
@@ -10,6 +10,7 @@ import ./shift_panel { ShiftBanner, ShiftPanel }
 import ./timing_panel { CycleBar, FlaggerCard }
 import ./traffic_panel { TrafficPanel }
 import ./what_if { WhatIf }
+import ./wording { longest_figure }
 import ./worksheet
 
 view Page() {
@@ -60,7 +61,7 @@ view Results() {
     <PrintedFigures current={worksheet.current} units={@units}/>
     <div class="verdicts">
       <Verdict plan={@plan} is_beside_shift={@draft is :ready(_)}>
-        <a href="#limit">"Longest closure: {headline(worksheet.longest, @units)}"</a>
+        <a href="#limit">"Longest closure: {longest_figure(worksheet.longest, @units)}"</a>
       </Verdict>
       if @draft is :ready(ready) { <ShiftBanner planned={ready}/> }
     </div>

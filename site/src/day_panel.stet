@@ -4,6 +4,7 @@ import ./day { Count, Day, Outcome, Period }
 import ./job { End, Job }
 import ./plot { percent }
 import ./units { time_of_day }
+import ./wording { hour_label, period_name }
 import ./worksheet
 
 pub view DayPanel(current: Job, day: Day) {
@@ -27,10 +28,6 @@ view Windows(windows: List<Period>) {
       </li>
     }
   </ul>
-}
-
-pub fn period_name(period: Period) -> Text {
-  "{time_of_day(period.start)} to {time_of_day(period.finish())} ({period.hours} h)"
 }
 
 view DayChart(current: Job, day: Day) {
@@ -77,7 +74,7 @@ view Mark(outcome: Outcome) {
     :no_count => <span class="outcome muted"><Icon name={icons.minus}/>"No count"</span>
     :works => <span class="outcome good"><Icon name={icons.circle_check}/>"Works"</span>
     :stopped_by(obstacle) => <span class="outcome bad">
-      <Icon name={icons.triangle_alert}/>{obstacle.label()}
+      <Icon name={icons.triangle_alert}/>{hour_label(obstacle)}
     </span>
   }
 }

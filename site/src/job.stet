@@ -89,6 +89,8 @@ pub fn Job.junction(self, end: End) -> Length? {
   if end == :a { @junction_a } else { @junction_b }
 }
 
+pub fn Job.has_junction(self) -> Bool { End.all.any(end => @junction(end) is not none) }
+
 // The road that the average vehicle takes up in a queue.
 pub fn Job.spacing(self) -> Int {
   claim car_space <= result <= truck_space

@@ -9,14 +9,6 @@ import ./units { Units }
 // Why a closure is too long.
 pub type Obstacle = capacity | junction(End) | wait(End)
 
-pub fn Obstacle.label(self) -> Text {
-  match self {
-    :capacity => "Over capacity"
-    :junction(end) => "Can block the junction behind {end.letter}"
-    :wait(end) => "Wait too long at {end.letter}"
-  }
-}
-
 pub type Limit = nothing_fits(Obstacle) | up_to(Length, Obstacle) | anything_fits
 
 pub fn Limit.allows(self, length: Length) -> Bool {

@@ -1,8 +1,9 @@
 // The longest closure, and what stops it from being longer.
-import ./job { End, Job, max_length, min_length }
-import ./limit { Limit, Obstacle }
+import ./job { Job }
+import ./limit { Limit }
 import ./limit_chart { LimitChart }
 import ./units { Units }
+import ./wording { longest_figure, why_no_longer }
 import ./worksheet
 
 pub view LimitPanel(current: Job, longest: Limit, units: Units) {
@@ -15,8 +16,8 @@ pub view LimitPanel(current: Job, longest: Limit, units: Units) {
       </p>
     </header>
     <div class="answer">
-      <strong>{headline(longest, units)}</strong>
-      <p>{explanation(current, longest, units)}</p>
+      <strong>{longest_figure(longest, units)}</strong>
+      <p>{why_no_longer(current, longest, units)}</p>
       if longest is :up_to(length, _) {
         <button
           class="primary screen-only"
@@ -36,38 +37,10 @@ pub view LimitPanel(current: Job, longest: Limit, units: Units) {
 
 // A longer closure moves its flaggers out, and the page can't know which way.
 pub view MeasureAgain(current: Job, longest: Limit) {
-  if has_junction(current) and longest is not :nothing_fits(_) {
+  if current.has_junction() and longest is not :nothing_fits(_) {
     <p>
       "This keeps each junction as far behind its flagger as you entered. "
       "If a flagger moves toward one, measure again."
     </p>
-  }
-}
-
-fn has_junction(current: Job) -> Bool { End.all.any(end => current.junction(end) is not none) }
-
-pub fn headline(longest: Limit, units: Units) -> Text {
-  match longest {
-    :nothing_fits(_) => "None"
-    :up_to(length, _) => units.rounded_down(length)
-    :anything_fits => "At least {units.rounded_down(max_length)}"
-  }
-}
-
-pub fn explanation(current: Job, longest: Limit, units: Units) -> Text {
-  shortest = units.rounded_up(min_length)
-  match longest {
-    :up_to(_, :junction(end)) =>
-      "Any longer, and a surge in the queue at {end.letter} would block its junction."
-    :up_to(_, :wait(end)) => "Any longer, and the wait at {end.letter} would be over the limit."
-    :up_to(_, :capacity) if has_junction(current) =>
-      "Any longer, and demand would exceed capacity. Up to here, no queue blocks a junction."
-    :up_to(_, :capacity) => "Any longer, and demand would exceed capacity. Enter a junction to keep the queue clear of it."
-    :nothing_fits(:junction(end)) => "Even at {shortest}, a surge in the queue at {end.letter} would block its junction. Try a quieter hour."
-    :nothing_fits(:wait(end)) =>
-      "Even at {shortest}, the wait at {end.letter} would be over the limit. Try a quieter hour."
-    :nothing_fits(:capacity) =>
-      "Even at {shortest}, demand would exceed capacity. Try a quieter hour."
-    :anything_fits => "Every length that this page can plan will work."
   }
 }

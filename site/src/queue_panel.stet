@@ -5,6 +5,7 @@ import ./job { End }
 import ./limit
 import ./queues { Growth, Steady }
 import ./units { Units, duration }
+import ./wording { fields_verdict }
 
 pub view Banner(is_bad: Bool, children: view(), ...div) {
   <div class="verdict" class.bad={is_bad} ...>
@@ -15,6 +16,7 @@ pub view Banner(is_bad: Bool, children: view(), ...div) {
 
 pub view Verdict(plan: Cycle, is_beside_shift: Bool, children: view()) {
   live obstacle = limit.obstacle(plan)
+  live words = fields_verdict(plan, @obstacle)
 
   <Banner is_bad={@obstacle is not none} role="status">
     <p>
@@ -24,33 +26,8 @@ pub view Verdict(plan: Cycle, is_beside_shift: Bool, children: view()) {
           "{plan.job.volume_b.with_commas()} from B: "
         </small>
       }
-      match @obstacle {
-        none => {
-          <strong>"This closure keeps up. "</strong>
-          "Both queues empty at every turn."
-          if plan.job.wait_limit is some(minutes) {
-            " Nobody waits over {minutes} min if no turn is held."
-          }
-        }
-        some(:junction(_)) => {
-          blocked = End.all.filter(end => limit.blocks_junction(plan, end)).map(end => end.letter)
-          <strong>
-            "The queue can block the junction behind {blocked.join(" and behind ")}. "
-          </strong>
-          "Both queues still empty at every turn."
-        }
-        some(:wait(end)) => {
-          wait = duration(queues.held_seconds(plan, end))
-          <strong>"The wait at {end.letter} is over the limit, at {wait}. "</strong>
-          "Both queues still empty at every turn."
-        }
-        some(:capacity) => {
-          <strong>"Demand exceeds capacity. "</strong>
-          "No turns of up to {plan.job.greatest_turn()} s keep up"
-          if plan.job.is_rounded() { " with times rounded to 5 s" }
-          ", so there’s no steady waiting time."
-        }
-      }
+      <strong>"{@words.finding} "</strong>
+      {@words.detail}
     </p>
     children()
   </Banner>

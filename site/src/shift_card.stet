@@ -9,6 +9,7 @@ import ./limit
 import ./queues
 import ./shift { Shift }
 import ./units { duration, in_seconds, seconds_in, seconds_on, time_of_day }
+import ./wording { hour_label }
 
 pub const hold_turns = "Hold for a queue"
 pub const end_turns = "End on time"
@@ -155,7 +156,7 @@ fn unplanned_row(hour: Hour) -> Row {
 pub fn outcome(kind: HourKind) -> Text {
   match kind {
     :works => "Works"
-    :stopped_by(obstacle) => obstacle.label()
+    :stopped_by(obstacle) => hour_label(obstacle)
     :clearing => "Clearing a queue"
     :too_much => "Too much traffic to plan"
   }

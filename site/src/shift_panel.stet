@@ -1,15 +1,14 @@
 // Whether the shift works, and its longest closure.
 import ./counts
 import ./day { Day }
-import ./day_panel { period_name }
 import ./entries { Field }
 import ./job { Job }
-import ./limit { Obstacle }
-import ./limit_panel { MeasureAgain, explanation, headline }
+import ./limit_panel { MeasureAgain }
 import ./queue_panel { Banner }
 import ./shift { Draft, Failure, Shift }
 import ./shift_table { ShiftTable }
 import ./units { Units, time_of_day }
+import ./wording { longest_figure, period_name, why_no_longer, why_shift_fails }
 import ./worksheet
 
 const hour_fields: List<Field> = [:shift_start, :shift_end]
@@ -66,17 +65,9 @@ pub view ShiftBanner(planned: Shift) {
 view ShiftVerdict(failure: Failure?) {
   if failure is some(first) {
     <strong class="bad">"This shift first fails at {time_of_day(first.hour)}. "</strong>
-    {reason(first.obstacle)}
+    {why_shift_fails(first.obstacle)}
   } else {
     <strong class="good">"This shift works."</strong>
-  }
-}
-
-fn reason(obstacle: Obstacle) -> Text {
-  match obstacle {
-    :capacity => "Demand exceeds capacity."
-    :junction(end) => "The queue can block the junction behind {end.letter}."
-    :wait(end) => "The wait at {end.letter} is over the limit."
   }
 }
 
@@ -85,11 +76,11 @@ view ShiftLimit(planned: Shift, units: Units) {
 
   <div class="shift-limit">
     <dl class="figures">
-      <div><dt>"Its longest closure"</dt><dd>{headline(@longest.limit, units)}</dd></div>
+      <div><dt>"Its longest closure"</dt><dd>{longest_figure(@longest.limit, units)}</dd></div>
     </dl>
     <p>
       if @longest.limit != :anything_fits { "Set by {time_of_day(@longest.set_by)}. " }
-      {explanation(planned.job, @longest.limit, units)}
+      {why_no_longer(planned.job, @longest.limit, units)}
     </p>
     if @longest.limit is :up_to(length, _) {
       <button

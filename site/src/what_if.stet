@@ -4,8 +4,8 @@ import extra/data_table
 import ./cycle { Cycle }
 import ./job { Job, Volume }
 import ./limit
-import ./limit_panel { headline }
 import ./units { Units }
+import ./wording { longest_figure, traffic_level_label }
 
 table Level    | percent: Int | label: Str {
   half         | 50           | "Half"
@@ -33,12 +33,8 @@ fn row_for(current: Job, level: Level, units: Units) -> Row? {
     traffic: level.label,
     turns: "{plan.turns.a} s, {plan.turns.b} s",
     cycle: "{plan.seconds} s",
-    outcome: match obstacle {
-      none => "Keeps up"
-      some(:junction(_)) => "Can block a junction"
-      some(other) => other.label()
-    },
-    longest: headline(limit.longest_whole_closure(scaled, units), units),
+    outcome: obstacle.map(traffic_level_label) else "Keeps up",
+    longest: longest_figure(limit.longest_whole_closure(scaled, units), units),
     works: obstacle is none,
   }
 }
