@@ -25,7 +25,7 @@ test "a longest closure says to measure again, if there's a junction and a lengt
   tab.type("Junction behind B", behind_b)
   for is_printing in [false, true] {
     tab.set_printing(is_printing)
-    expect tab.texts(css(".answer strong, .shift-limit dd")) == [longest, longest]
+    expect tab.texts(css(".answer :is(strong, dd)")) == [longest, longest]
     for panel in ["#limit", "#shift"] { expect says(tab, panel, measure_again) == is_said }
   }
 }
@@ -88,7 +88,7 @@ test "each longest closure that there is says to measure again, just when there'
   tab = open_in_each_traffic(Job { junction_a: junctions.0, junction_b: junctions.1 })
   for is_printing in [false, true] {
     tab.set_printing(is_printing)
-    for (panel, figure) in [("#limit", ".answer strong"), ("#shift", ".shift-limit dd")] {
+    for (panel, figure) in [("#limit", ".answer strong"), ("#shift", ".answer dd")] {
       is_offered = tab.texts(css(figure))[0] != "None"
       expect says(tab, panel, measure_again) == (is_offered and junctions != (none, none))
     }

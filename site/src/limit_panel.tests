@@ -3,7 +3,7 @@ import ./drawn { is_placed_at, nearest, number, pieces }
 
 with test_tabs
 
-fn answer(tab: BrowserTab) -> List<Text> { tab.texts(css(".answer strong, .answer p")) }
+fn answer(tab: BrowserTab) -> List<Text> { tab.texts(css("#limit .answer :is(strong, p)")) }
 
 test "the longest closure clears the junction, and a foot more doesn't" {
   tab = open_tab("/")

@@ -1,18 +1,11 @@
 // Whether the closure works, and what the drivers at each end can expect.
-import icons { Icon }
+import ./banner { Banner }
 import ./cycle { Cycle }
 import ./job { End }
 import ./limit
 import ./queues { Growth, Steady }
 import ./units { Units, duration }
 import ./wording { fields_verdict }
-
-pub view Banner(is_bad: Bool, children: view(), ...div) {
-  <div class="verdict" class.bad={is_bad} ...>
-    <Icon name={if is_bad { icons.triangle_alert } else { icons.circle_check }}/>
-    children()
-  </div>
-}
 
 pub view Verdict(plan: Cycle, is_beside_shift: Bool, children: view()) {
   live obstacle = limit.obstacle(plan)

@@ -105,7 +105,7 @@ test "a copied link spells out the job in just this way" {
   tab.type("Shift starts", "22")
   tab.type("Shift ends", "2")
   expect tab.texts(css(".phases dd")) == ["45 s", "30 s", "35 s", "30 s"]
-  expect tab.texts(css(".answer strong, .answer p"))
+  expect tab.texts(css("#limit .answer :is(strong, p)"))
     == ["256 m", "Any longer, and the wait at B would be over the limit."]
 
   tab.click("Copy link")

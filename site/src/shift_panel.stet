@@ -1,15 +1,14 @@
 // Whether the shift works, and its longest closure.
+import ./banner { Banner }
 import ./counts
 import ./day { Day }
 import ./entries { Field }
 import ./job { Job }
-import ./limit_panel { MeasureAgain }
-import ./queue_panel { Banner }
+import ./limit_answer { LimitAnswer }
 import ./shift { Draft, Failure, Shift }
 import ./shift_table { ShiftTable }
 import ./units { Units, time_of_day }
-import ./wording { longest_figure, period_name, why_no_longer, why_shift_fails }
-import ./worksheet
+import ./wording { longest_figure, period_name, why_shift_fails }
 
 const hour_fields: List<Field> = [:shift_start, :shift_end]
 
@@ -74,23 +73,15 @@ view ShiftVerdict(failure: Failure?) {
 view ShiftLimit(planned: Shift, units: Units) {
   live longest = planned.longest_closure(units)
 
-  <div class="shift-limit">
+  <LimitAnswer
+    current={planned.job}
+    longest={@longest.limit}
+    units={units}
+    button_label="Use the shift’s length"
+    set_by={@longest.set_by}
+  >
     <dl class="figures">
       <div><dt>"Its longest closure"</dt><dd>{longest_figure(@longest.limit, units)}</dd></div>
     </dl>
-    <p>
-      if @longest.limit != :anything_fits { "Set by {time_of_day(@longest.set_by)}. " }
-      {why_no_longer(planned.job, @longest.limit, units)}
-    </p>
-    if @longest.limit is :up_to(length, _) {
-      <button
-        class="screen-only"
-        disabled={length == planned.job.length}
-        on.click={worksheet.set_length(length)}
-      >
-        "Use the shift’s length"
-      </button>
-    }
-  </div>
-  <MeasureAgain current={planned.job} longest={@longest.limit}/>
+  </LimitAnswer>
 }

@@ -8,7 +8,7 @@ fn said(tab: BrowserTab) -> List<Text> { tab.texts(css("#shift > :not(header)"))
 
 fn verdict(tab: BrowserTab) -> List<Text> { tab.texts(css(".shift-verdict")) }
 
-fn longest(tab: BrowserTab) -> List<Text> { tab.texts(css(".shift-limit :is(dd, p)")) }
+fn longest(tab: BrowserTab) -> List<Text> { tab.texts(css("#shift .answer :is(dd, p)")) }
 
 const blocks_a = "Any longer, and a surge in the queue at A would block its junction."
 
@@ -50,7 +50,7 @@ test "with no junction, capacity sets a shift's longest closure, and a meter mor
   tab.click("Meters")
   why =
     "Any longer, and demand would exceed capacity. Enter a junction to keep the queue clear of it."
-  expect tab.texts(css(".answer strong, .answer p")) == ["1,564 m", why]
+  expect tab.texts(css("#limit .answer :is(strong, p)")) == ["1,564 m", why]
   expect longest(tab) == ["1,195 m", "Set by 11:00. {why}"]
 
   tab.click("Use the shift’s length")

@@ -1,9 +1,9 @@
 // The table that the flaggers follow through a shift.
 import extra/data_table
+import ./instructions { ClockWarning, HowToHold }
 import ./leftovers { is_steady }
 import ./shift { Shift }
 import ./shift_card { end_turns, hold_turns, outcome }
-import ./timing_panel { ClockWarning, HowToHold }
 
 pub view ShiftTable(planned: Shift) {
   live columns = [

@@ -1,7 +1,8 @@
 // The cycle as a bar, and as a table for the flaggers to follow.
 import extra/data_table
-import ./card { Hold, phase_name }
+import ./card { phase_name }
 import ./cycle { Cycle, Phase }
+import ./instructions { ClockWarning, HowToHold }
 import ./units { stopwatch }
 
 pub view CycleBar(plan: Cycle) {
@@ -67,30 +68,4 @@ pub view FlaggerCard(plan: Cycle) {
     }
     <ClockWarning/>
   </section>
-}
-
-pub view HowToHold(hold: Hold, lead: Str, delayed: Str) {
-  <p>
-    <strong>{lead}</strong>
-    "tell the other flagger, and hold SLOW until they have gone, but never past the longest "
-    "turn, which lasts " <strong>{hold.longest_turn}</strong> "."
-  </p>
-  <p>
-    "Every later {delayed} then comes later by as much. Tell the other flagger as you "
-    "turn to STOP. "
-    <strong>"Both ends still show STOP for the whole {hold.all_stop}, "</strong>
-    "counted from when the paddle really turns."
-  </p>
-  if hold.wait_limit is some(minutes) {
-    <p>
-      "Holding a turn makes the other end wait longer, and can break the limit of {minutes} min."
-    </p>
-  }
-}
-
-pub view ClockWarning() {
-  <p>
-    <strong>"Never release traffic by the clock alone. "</strong>
-    "Wait until the last vehicle from the other end has come out."
-  </p>
 }

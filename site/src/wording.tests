@@ -12,9 +12,7 @@ fn marks(tab: BrowserTab, hour: Int) -> List<Text> {
   tab.texts(css("{in_chart}, #shift-table tr:last-child td:nth-child(9)"))
 }
 
-fn longest_closures(tab: BrowserTab) -> List<Text> {
-  tab.texts(css(".answer strong, .shift-limit dd"))
-}
+fn longest_closures(tab: BrowserTab) -> List<Text> { tab.texts(css(".answer :is(strong, dd)")) }
 
 test "where both junctions can be blocked, only the verdict for the traffic fields names both" {
   tab = open_with_shift("10 420 300\n11 200 380", 10, 12)
