@@ -1,5 +1,6 @@
 import icons { Icon }
 import widgets/toasts
+import ./address
 import ./day_panel { DayPanel }
 import ./form { JobForm, UnitSwitch }
 import ./limit_panel { LimitPanel }
@@ -19,17 +20,21 @@ view Page() {
     <main class="worksheet">
       <JobForm/>
       <div class="answers">
-        if worksheet.is_link_damaged {
-          <DamagedLink/>
-        } else {
+        if worksheet.are_figures_confirmed {
           if worksheet.refused_labels.first() is some(label) {
             <p class="panel unfinished" role="status">"Check “{label}” to see the plan."</p>
           }
           <Results/>
+        } else {
+          <DamagedLink/>
         }
       </div>
     </main>
     <toasts.ToastList/>
+    // A damaged address stays as it came, or a reload would take the example for the person's job.
+    if worksheet.are_figures_confirmed {
+      <address.KeepCurrent contents={worksheet.address_contents}/>
+    }
   </div>
 }
 
@@ -57,7 +62,7 @@ view Results() {
   live units = worksheet.shown_units
   live draft = worksheet.shift_draft
 
-  <div class="results" class.outdated={worksheet.has_mistakes}>
+  <div class="results" class.outdated={worksheet.is_anything_refused}>
     <PrintedFigures current={worksheet.current} units={@units}/>
     <div class="verdicts">
       <Verdict plan={@plan} is_beside_shift={@draft is :ready(_)}>

@@ -58,7 +58,7 @@ pub view JobForm() {
 }
 
 view Entry(field: Field, placeholder: Str = "") {
-  live is_wrong = worksheet.mistakes.has(field)
+  live is_wrong = worksheet.refused_fields.has(field)
 
   <div class="entry">
     <label>

@@ -1,4 +1,4 @@
-// A longest closure, for the traffic fields or for the shift, with its reason and a button to use it.
+// A longest closure, for the traffic fields or the shift, with its reason and a button to use it.
 import ./job { Hour, Job }
 import ./limit { Limit }
 import ./units { Units, time_of_day }
@@ -32,6 +32,7 @@ pub view LimitAnswer(
       </button>
     }
   </div>
+
   // A longer closure moves its flaggers out, and the page can't know which way.
   if current.has_junction() and longest is not :nothing_fits(_) {
     <p>

@@ -1,29 +1,29 @@
 // What the person has entered, and the plan that follows from it.
-import router
+import ./address
 import ./counts { Refusal, read_day }
 import ./cycle { Cycle }
 import ./day { Count, Day }
 import ./entries { Field }
-import ./job { Job, Length, foot, round_seconds }
+import ./job { Length, round_seconds }
 import ./limit
 import ./link { Link }
 import ./shift
 import ./units { Units }
 
-const example = Link { job: Job { junction_a: 1000 * foot }, units: :us }
+// What the page opened with.
+var start = address.read() else address.example
 
 // The last figure that could be read from each field.
-pub var current = linked().job
-pub var current_day = linked().day else Day {}
-pub var shown_units = linked().units
+pub var current = @start.link.job
+pub var current_day = @start.link.day else Day {}
+pub var shown_units = @start.link.units
 
 // After a damaged link, nobody has given these figures until they ask for a plan with them.
-pub var is_link_damaged = is_address_damaged()
+pub var are_figures_confirmed = address.read() is not none
 
-// A field that has been typed in keeps its text, even if that's half finished. The address only
-// says which fields were refused, since their text could be of any length.
-var typed: Map<Field, Text> = Map.of(linked_mistakes(), field => (field, "?"))
-var typed_counts: Text? = linked_refused_counts()
+// A field that has been typed in keeps its text, even if that's half finished.
+var typed: Map<Field, Text> = Map.of(@start.refused_fields, field => (field, address.stand_in))
+var typed_counts = @start.refused_counts
 
 // The job has every figure that stands typed in a field, unless that figure is refused.
 tested claim every field, text in @typed {
@@ -38,42 +38,31 @@ pub live plan = Cycle(@current)
 pub live longest = limit.longest_whole_closure(@current, @shown_units)
 pub live shift_draft = shift.draft(@current, @current_day)
 
-pub live mistakes = Field.all.filter(
+pub live refused_fields = Field.all.filter(
   field => @typed.get(field) is some(text) and not field.accepts(@shown_units, text)
 )
 
 pub live counts_text = @typed_counts else counts.written(@current_day)
 pub live counts_refusal: Refusal? = if read_day(@counts_text) is :refused(why) { why } else { none }
 
-pub live refused_labels: List<Text> = @mistakes.map(field => field.label)
+pub live refused_labels: List<Text> = @refused_fields.map(field => field.label)
   + if @counts_refusal is none { [] } else { [counts.label] }
 
-pub live has_mistakes = not @refused_labels.is_empty()
+pub live is_anything_refused = not @refused_labels.is_empty()
 
-pub live has_plan = not @is_link_damaged and not @has_mistakes
+pub live has_plan = @are_figures_confirmed and not @is_anything_refused
 
-pub fn is_address_damaged() -> Bool {
-  router.query("job") is some(text) and Link.read(text) is none
+pub live address_contents = address.Contents {
+  link: Link {
+    job: @current,
+    units: @shown_units,
+    day: if @current_day.is_empty() { none } else { @current_day },
+  },
+  refused_fields: @refused_fields,
+  refused_counts: if @counts_refusal is none { none } else { @counts_text },
 }
 
-// What the page's address stands for. A damaged one gives the example, with nothing refused.
-pub fn linked() -> Link {
-  Link.read(router.query("job") else return example) else example
-}
-
-pub fn linked_mistakes() -> List<Field> {
-  if is_address_damaged() { return [] }
-  names = router.query("check") else return []
-  Field.all.filter(field => names.split(',').list().has(field.name))
-}
-
-pub fn linked_refused_counts() -> Text? {
-  if is_address_damaged() { return none }
-  text = try router.query("counts")
-  if read_day(text) is :refused(_) { text } else { none }
-}
-
-pub fn accept_figures() { @is_link_damaged = false }
+pub fn confirm_figures() { @are_figures_confirmed = true }
 
 pub fn text_of(field: Field) -> Text {
   @typed.get(field) else field.written(@current, @shown_units)
@@ -108,7 +97,7 @@ pub fn show_in(chosen: Units) {
   claim @current == old @current
 
   if chosen == @shown_units { return }
-  @typed = Map.of(@mistakes, field => {
+  @typed = Map.of(@refused_fields, field => {
     (field, field.convert_refused(text_of(field), @shown_units, chosen))
   })
 
