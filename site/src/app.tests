@@ -1,12 +1,13 @@
 import test_tabs { css, open_tab }
 import ./drawn { number }
+import ./tabs { card_rows, phases }
 
 with test_tabs
 
 test "the page opens with a worked example" {
   tab = open_tab("/")
   expect tab.texts(css(".phases dt")) == ["A flows", "Lane empties", "B flows", "Lane empties"]
-  expect tab.texts(css(".phases dd")) == ["41 s", "29 s", "30 s", "29 s"]
+  expect phases(tab) == ["41 s", "29 s", "30 s", "29 s"]
   expect tab.texts(css("#timing p")) == [
     "One cycle takes 129 s (2:09)",
     "The lane takes 24 s to empty, and both ends stay stopped for 5 s more as a safety margin.",
@@ -21,7 +22,7 @@ test "the bar gives each phase its share" {
 
 test "the flaggers' card never shows SLOW at both ends" {
   tab = open_tab("/")
-  expect tab.texts(css("#card td")).chunks(5).map(row => row.join(" ")) == [
+  expect card_rows(tab) == [
     "A flows 0:00 0:41 SLOW STOP",
     "Lane empties 0:41 1:10 STOP STOP",
     "B flows 1:10 1:40 STOP SLOW",
@@ -32,7 +33,7 @@ test "the flaggers' card never shows SLOW at both ends" {
 test "the times follow what's typed" {
   tab = open_tab("/")
   tab.type("Traffic from A", "600")
-  expect tab.texts(css(".phases dd")) == ["75 s", "29 s", "39 s", "29 s"]
+  expect phases(tab) == ["75 s", "29 s", "39 s", "29 s"]
 }
 
 test "no plan shows while a field is empty or wrong" {
@@ -50,10 +51,10 @@ test "no plan shows while a field is empty or wrong" {
 test "switching units converts the figures, and changes no answer" {
   tab = open_tab("/")
   tab.type("Closure length", "1000")
-  times = tab.texts(css(".phases dd"))
+  times = phases(tab)
   tab.click("Meters")
   expect [tab.value("Closure length"), tab.value("Speed through it")] == ["304.8", "40.23"]
-  expect tab.texts(css(".phases dd")) == times
+  expect phases(tab) == times
 
   tab.click("Feet")
   expect [tab.value("Closure length"), tab.value("Speed through it")] == ["1,000", "25"]
@@ -70,7 +71,7 @@ test "switching units doesn't swap a refused figure for an earlier one" {
   // 80 is too fast in mph, but not in km/h, where 422.86 m takes 20 s.
   tab.type("Closure length", "400")
   tab.type("Speed through it", "80")
-  expect tab.texts(css(".phases dd"))[1] == "25 s"
+  expect phases(tab)[1] == "25 s"
 }
 
 test "a refused figure doesn't become another by switching units and back" {
@@ -88,7 +89,7 @@ test "a job can be entered in meters" {
   tab.type("Speed through it", "36")
 
   // 522.86 m at 10 m/s takes 53 s, and the margin is 5 s.
-  expect tab.texts(css(".phases dd"))[1] == "58 s"
+  expect phases(tab)[1] == "58 s"
 }
 
 test "the page fits a phone" {

@@ -1,9 +1,10 @@
 // The page gives no figure without the condition that it holds on.
-import test_tabs { BrowserTab, css, open_blank_tab, open_tab }
+import test_tabs { BrowserTab, css, open_tab }
 import ./day { Count, Day }
 import ./job { Job, Length, WaitLimit, foot }
 import ./link { Link }
-import ./samples { open_with_shift }
+import ./samples { hold_warning, open_with_shift }
+import ./tabs { longest_closures, open_paused }
 
 with test_tabs
 
@@ -25,13 +26,9 @@ test "a longest closure says to measure again, if there's a junction and a lengt
   tab.type("Junction behind B", behind_b)
   for is_printing in [false, true] {
     tab.set_printing(is_printing)
-    expect tab.texts(css(".answer :is(strong, dd)")) == [longest, longest]
+    expect longest_closures(tab) == [longest, longest]
     for panel in ["#limit", "#shift"] { expect says(tab, panel, measure_again) == is_said }
   }
-}
-
-fn hold_warning(minutes: Int) -> Text {
-  "Holding a turn makes the other end wait longer, and can break the limit of {minutes} min."
 }
 
 test "a limit on waiting is promised only if no turn is held, and flaggers are told so" {
@@ -76,10 +73,7 @@ fn open_in_each_traffic(job: Job) -> BrowserTab {
     day,
   }
 
-  tab = open_blank_tab()
-  tab.set_reduced_motion(true)
-  tab.visit("/?job={link.text()}")
-  tab
+  open_paused("/?job={link.text()}")
 }
 
 test "each longest closure that there is says to measure again, just when there's a junction" {

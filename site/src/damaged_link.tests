@@ -1,5 +1,6 @@
 import random
-import test_tabs { BrowserTab, css, open_blank_tab, wait }
+import test_tabs { BrowserTab, css, wait }
+import ./tabs { copy_link, open_paused, phases, settle_and_reload, windows }
 
 with test_tabs
 
@@ -7,30 +8,15 @@ const notice = "That link is damaged, so the fields start from the example job."
 const plan_button = "Plan with these figures"
 const long_phases: List<Text> = ["112 s", "89 s", "81 s", "89 s"]
 
-fn open(address: Str) -> BrowserTab {
-  tab = open_blank_tab()
-  tab.set_reduced_motion(true)
-  tab.visit(address)
-  tab
-}
-
-fn phases(tab: BrowserTab) -> List<Text> { tab.texts(css(".phases dd")) }
-
 fn link_for_3000_ft() -> Text {
-  tab = open("/")
+  tab = open_paused("/")
   tab.type("Closure length", "3,000")
-  tab.click("Copy link")
-  copied = tab.copied() else panic("nothing was copied")
+  address = copy_link(tab)
   tab.close()
-  "/?" + (copied.cut('?').1 else "")
+  address
 }
 
 fn cut_short(address: Str) -> Text { address.first_bytes(address.size - 10) }
-
-fn settle_and_reload(tab: BrowserTab) {
-  wait(1s)
-  tab.reload()
-}
 
 // The notice is all that stands in the plan's place, with its button on the screen.
 fn expect_no_plan(tab: BrowserTab) {
@@ -44,7 +30,7 @@ fn expect_no_plan(tab: BrowserTab) {
 test "a damaged link shows no plan on the screen or on paper, even after typing and reloading" {
   set_time_limit(120s)
   address = link_for_3000_ft()
-  tab = open(address)
+  tab = open_paused(address)
   expect phases(tab) == long_phases
 
   tab.visit(each(cut_short(address), "{address}."))
@@ -59,16 +45,13 @@ test "a damaged link shows no plan on the screen or on paper, even after typing 
 
 test "after a damaged link, the button plans for what's in the fields, and a reload keeps that" {
   address = link_for_3000_ft()
-  tab = open(cut_short(address))
+  tab = open_paused(cut_short(address))
   tab.type("Closure length", "3,000")
   tab.click(plan_button)
   expect phases(tab) == long_phases and not tab.is_visible(notice) and tab.is_enabled("Print")
   tab.reload()
   expect phases(tab) == long_phases and not tab.is_visible(notice)
-
-  tab.set_clipboard("")
-  tab.click("Copy link")
-  expect tab.copied() is some(copied) and copied.ends_with(address)
+  expect copy_link(tab) == address
 }
 
 // A changed digit can give another job, so no digit is dropped or added.
@@ -109,7 +92,7 @@ fn make(tab: BrowserTab, move: Move) {
 test "however a link is damaged, nothing but the button brings a plan" {
   set_time_limit(120s)
   var rng = random.new(each(0..8))
-  tab = open(damaged(link_for_3000_ft(), edit rng))
+  tab = open_paused(damaged(link_for_3000_ft(), edit rng))
   var moves = Move.all.map(move => move)
   rng.shuffle(edit moves)
   for move in moves {
@@ -120,7 +103,7 @@ test "however a link is damaged, nothing but the button brings a plan" {
 }
 
 test "the button's plan outlasts Back and a reload, even with the example's own figures" {
-  tab = open("/?job=")
+  tab = open_paused("/?job=")
   tab.visit("/?job=#card")
   tab.click(plan_button)
   if each(false, true) {
@@ -133,13 +116,13 @@ test "the button's plan outlasts Back and a reload, even with the example's own 
 }
 
 test "a damaged link's refused fields start from the example too" {
-  tab = open("/?check=length&counts=7&job=%7B")
+  tab = open_paused("/?check=length&counts=7&job=%7B")
   expect_no_plan(tab)
   expect [tab.value("Closure length"), tab.value("Hourly counts")] == ["800", ""]
 }
 
 test "the button gives no plan for a figure that's refused" {
-  tab = open("/?job=%7B")
+  tab = open_paused("/?job=%7B")
   tab.type("Closure length", "30,00")
   tab.click(plan_button)
   tab.reload()
@@ -147,7 +130,7 @@ test "the button gives no plan for a figure that's refused" {
 }
 
 test "the button gives no plan for a paste that's refused, and a reload keeps the paste" {
-  tab = open("/?job=%7B")
+  tab = open_paused("/?job=%7B")
   tab.click("Meters")
   tab.paste("Hourly counts", "7\t560\t")
   expect tab.has_text(css("#advice-counts"), "Line 1 needs")
@@ -163,5 +146,5 @@ test "the button gives no plan for a paste that's refused, and a reload keeps th
 
   tab.type("Hourly counts", "7\t560\t380")
   expect phases(tab) == ["41 s", "29 s", "30 s", "29 s"]
-  expect tab.texts(css(".windows li")) == ["No hour works"]
+  expect windows(tab) == ["No hour works"]
 }

@@ -1,10 +1,9 @@
-import test_tabs { BrowserTab, css, open_tab, wait }
+import test_tabs { BrowserTab, css, open_tab }
 import ./drawn { number }
 import ./samples { open_with_counts, sample_day }
+import ./tabs { phases, settle_and_reload, windows }
 
 with test_tabs
-
-fn windows(tab: BrowserTab) -> List<Text> { tab.texts(css(".windows li")) }
 
 fn mark(tab: BrowserTab, hour: Int) -> Text { tab.texts(css(".hours .outcome"))[hour] }
 
@@ -66,7 +65,7 @@ test "choosing an hour puts its counts in the traffic fields, over what was type
   tab.type("Traffic from B", "6")
   tab.click("Choose 12:00")
   expect [tab.value("Traffic from A"), tab.value("Traffic from B")] == ["380", "440"]
-  expect tab.texts(css(".phases dd")) == ["43 s", "29 s", "49 s", "29 s"]
+  expect phases(tab) == ["43 s", "29 s", "49 s", "29 s"]
   expect tab.texts(css(".chosen .hour")) == ["12:00"]
 }
 
@@ -81,11 +80,7 @@ test "a row whose first three cells aren't its hour and counts is refused, even 
   row = each("8\t1 020\t", "7\t\t380\t380", "\t7\t560\t567", "7\t560 380", "7\t560\t380\t940")
   tab = open_with_counts("6\t250\t180\n{row}")
   for is_reloaded in [false, true] {
-    if is_reloaded {
-      wait(1s)
-      tab.reload()
-    }
-
+    if is_reloaded { settle_and_reload(tab) }
     expect tab.has_text(css("#advice-counts"), "Line 2 needs")
     expect windows(tab).is_empty() and not tab.is_visible("This closure keeps up.")
   }
@@ -94,11 +89,7 @@ test "a row whose first three cells aren't its hour and counts is refused, even 
 test "rows may have spaces around their cells and blank cells after them, even after a reload" {
   tab = open_with_counts("7\t560\t380\t\t\n\t\t\n8 \t 1,020 \t 300\n10  420   300")
   for is_reloaded in [false, true] {
-    if is_reloaded {
-      wait(1s)
-      tab.reload()
-    }
-
+    if is_reloaded { settle_and_reload(tab) }
     expect tab.texts(css(".hours .volume"))
       == ["A 560", "B 380", "A 1,020", "B 300", "A 420", "B 300"]
     expect [mark(tab, 7), mark(tab, 8)] == ["Can block the junction behind A", "Over capacity"]

@@ -1,4 +1,5 @@
-import test_tabs { css, open_tab, wait }
+import test_tabs { css, open_tab }
+import ./tabs { phases, settle_and_reload }
 
 with test_tabs
 
@@ -20,7 +21,7 @@ test "a slider follows a mouse and the keyboard" {
   tab.pointer_down()
   tab.pointer_up()
   expect tab.value("Speed through it") == "47"
-  expect tab.texts(css(".phases dd")) == ["22 s", "18 s", "17 s", "18 s"]
+  expect phases(tab) == ["22 s", "18 s", "17 s", "18 s"]
   tab.press_in(slider, "left")
   expect tab.value("Speed through it") == "46"
 }
@@ -29,7 +30,7 @@ test "a slider mends a field that was left empty" {
   tab = open_tab("/")
   tab.type("Traffic from A", "")
   tab.type("Adjust Traffic from A", "600")
-  expect tab.texts(css(".phases dd")) == ["75 s", "29 s", "39 s", "29 s"]
+  expect phases(tab) == ["75 s", "29 s", "39 s", "29 s"]
 }
 
 test "a figure beyond its slider's range is kept" {
@@ -37,7 +38,7 @@ test "a figure beyond its slider's range is kept" {
   tab.type("Closure length", "8725")
 
   // 8,800 ft at 25 mph takes just 240 s.
-  expect tab.value("Closure length") == "8725" and tab.texts(css(".phases dd"))[1] == "245 s"
+  expect tab.value("Closure length") == "8725" and phases(tab)[1] == "245 s"
 }
 
 test "the assumptions can be changed" {
@@ -46,7 +47,7 @@ test "the assumptions can be changed" {
   tab.type("Surge allowance", "100")
   expect tab.texts(css("#queue-a strong")) == ["50 ft past the junction"]
   tab.type("Safety margin", "12")
-  expect tab.texts(css(".phases dd"))[1] == "36 s"
+  expect phases(tab)[1] == "36 s"
 }
 
 test "every field reaches its own part of the job" {
@@ -82,7 +83,7 @@ test "every field reaches its own part of the job" {
   // 1,275.5 ft at 44 ft/s takes 29 s. A cycle of 151 s brings 13.0 and 11.3 vehicles, which at
   // 2.866 s each need 41.3 s and 36.5 s. Of those, 13 and 12 stop, in 75 ft for a
   // truck and 33.5 ft for each of the rest.
-  expect tab.texts(css(".phases dd")) == ["42 s", "36 s", "37 s", "36 s"]
+  expect phases(tab) == ["42 s", "36 s", "37 s", "36 s"]
   expect tab.texts(css(".ends .note")) == [
     "That’s 13 vehicles. Allow 644 ft for a surge, which is 256 ft short of the junction.",
     "That’s 12 vehicles. Allow 599 ft for a surge, which is 101 ft short of the junction.",
@@ -92,8 +93,7 @@ test "every field reaches its own part of the job" {
 test "a figure with two decimals is printed, and comes back, as it was typed" {
   tab = open_tab("/")
   tab.type("Speed through it", "5.04")
-  wait(1s)
-  tab.reload()
+  settle_and_reload(tab)
   expect tab.value("Speed through it") == "5.04"
   tab.set_printing(true)
   expect tab.texts(css("#entered dd"))[1] == "5.04 mph"

@@ -1,13 +1,12 @@
-import test_tabs { BrowserTab, css, open_tab }
+import test_tabs { css, open_tab }
 import ./drawn { is_placed_at, nearest, number, pieces }
+import ./tabs { limit_answer }
 
 with test_tabs
 
-fn answer(tab: BrowserTab) -> List<Text> { tab.texts(css("#limit .answer :is(strong, p)")) }
-
 test "the longest closure clears the junction, and a foot more doesn't" {
   tab = open_tab("/")
-  expect answer(tab)
+  expect limit_answer(tab)
     == ["1,171 ft", "Any longer, and a surge in the queue at A would block its junction."]
   expect tab.texts(css(".verdict a")) == ["Longest closure: 1,171 ft"]
 
@@ -22,7 +21,7 @@ test "in meters, the longest closure is rounded down too" {
   tab = open_tab("/")
   tab.click("Meters")
   tab.click("Use this length")
-  expect answer(tab)[0] == "357 m" and tab.value("Closure length") == "357"
+  expect limit_answer(tab)[0] == "357 m" and tab.value("Closure length") == "357"
   expect tab.is_visible("This closure keeps up.")
   tab.type("Closure length", "358")
   expect tab.is_visible("The queue can block the junction behind A.")
@@ -31,12 +30,12 @@ test "in meters, the longest closure is rounded down too" {
 test "the answer says what sets the limit" {
   tab = open_tab("/")
   tab.type("Junction behind B", "675")
-  expect answer(tab)
+  expect limit_answer(tab)
     == ["1,025 ft", "Any longer, and a surge in the queue at B would block its junction."]
 
   tab.type("Junction behind A", "")
   tab.type("Junction behind B", "9000")
-  expect answer(tab) == [
+  expect limit_answer(tab) == [
     "5,131 ft",
     "Any longer, and demand would exceed capacity. Up to here, no queue blocks a junction.",
   ]
@@ -45,38 +44,40 @@ test "the answer says what sets the limit" {
 test "there's no length to use if none works, or if all do" {
   tab = open_tab("/")
   tab.type("Junction behind A", "40")
-  expect answer(tab)[0] == "None" and not tab.is_visible("Use this length")
+  expect limit_answer(tab)[0] == "None" and not tab.is_visible("Use this length")
 
   tab.type("Traffic from A", "2000")
-  expect answer(tab) == ["None", "Even at 33 ft, demand would exceed capacity. Try a quieter hour."]
+  expect limit_answer(tab)
+    == ["None", "Even at 33 ft, demand would exceed capacity. Try a quieter hour."]
 
   tab.type("Junction behind A", "")
   tab.type("Traffic from A", "0")
   tab.type("Traffic from B", "0")
-  expect answer(tab)[0] == "At least 32,808 ft" and not tab.is_visible("Use this length")
+  expect limit_answer(tab)[0] == "At least 32,808 ft" and not tab.is_visible("Use this length")
 }
 
 test "in meters, the range of lengths has its own ends" {
   tab = open_tab("/")
   tab.click("Meters")
   tab.type("Traffic from A", "2,000")
-  expect answer(tab) == ["None", "Even at 10 m, demand would exceed capacity. Try a quieter hour."]
+  expect limit_answer(tab)
+    == ["None", "Even at 10 m, demand would exceed capacity. Try a quieter hour."]
 
   tab.type("Junction behind A", "")
   tab.type("Traffic from A", "20")
   tab.type("Traffic from B", "20")
-  expect answer(tab)[0] == "At least 10,000 m"
+  expect limit_answer(tab)[0] == "At least 10,000 m"
 }
 
 test "an end with no trucks, or no traffic, needs no room for a truck" {
   tab = open_tab("/")
   tab.type("Junction behind B", "50")
   tab.type("Traffic from B", "0")
-  expect tab.is_visible("This closure keeps up.") and answer(tab)[0] == "1,721 ft"
+  expect tab.is_visible("This closure keeps up.") and limit_answer(tab)[0] == "1,721 ft"
 
   tab.type("Traffic from B", "20")
   tab.type("Share of trucks", "0")
-  expect tab.is_visible("This closure keeps up.") and answer(tab)[0] == "1,978 ft"
+  expect tab.is_visible("This closure keeps up.") and limit_answer(tab)[0] == "1,978 ft"
   expect tab.texts(css("#queue-b dd"))[2] == "25 ft"
   expect tab.texts(css("#queue-b .note"))
     == ["That’s 1 vehicle. Allow 38 ft for a surge, which is 12 ft short of the junction."]
@@ -87,7 +88,7 @@ test "a queue that's all trucks needs no more room" {
   tab.type("Share of trucks", "100")
   tab.type("Traffic from A", "200")
   tab.type("Traffic from B", "200")
-  expect answer(tab)[0] == "915 ft"
+  expect limit_answer(tab)[0] == "915 ft"
   for end in ["a", "b"] {
     expect tab.texts(css("#queue-{end} dd"))[2] == "600 ft"
     expect tab.has_text(css("#queue-{end}"), "That’s 8 vehicles. Allow 900 ft for a surge")
@@ -100,14 +101,14 @@ test "a limit that's short of the first whole foot isn't offered" {
   tab.type("Speed through it", "24.52")
   tab.type("Traffic from A", "440")
   tab.type("Junction behind A", "338")
-  expect answer(tab) == [
+  expect limit_answer(tab) == [
     "None",
     "Even at 33 ft, a surge in the queue at A would block its junction. Try a quieter hour.",
   ]
   expect not tab.is_visible("Use this length")
 
   tab.click("Meters")
-  expect answer(tab)[0] == "10 m"
+  expect limit_answer(tab)[0] == "10 m"
 }
 
 test "the chart agrees with the figures" {
@@ -138,14 +139,14 @@ test "the chart shades the lengths that are over capacity" {
 test "a limit on waiting shortens the longest closure" {
   tab = open_tab("/")
   tab.type("Longest wait allowed", "2")
-  expect answer(tab) == ["988 ft", "Any longer, and the wait at B would be over the limit."]
+  expect limit_answer(tab) == ["988 ft", "Any longer, and the wait at B would be over the limit."]
   tab.type("Longest wait allowed", "1")
-  expect answer(tab) == ["291 ft", "Any longer, and the wait at B would be over the limit."]
+  expect limit_answer(tab) == ["291 ft", "Any longer, and the wait at B would be over the limit."]
 
   tab.type("Junction behind A", "")
   tab.type("Traffic from A", "700")
   tab.type("Traffic from B", "500")
-  expect answer(tab)
+  expect limit_answer(tab)
     == ["None", "Even at 33 ft, the wait at A would be over the limit. Try a quieter hour."]
 }
 
@@ -155,12 +156,12 @@ test "only an end with traffic has a wait to limit" {
   tab.type("Longest wait allowed", "2")
   tab.type("Traffic from A", "600")
   tab.type("Traffic from B", "0")
-  expect answer(tab) == ["1,685 ft", "Any longer, and the wait at A would be over the limit."]
+  expect limit_answer(tab) == ["1,685 ft", "Any longer, and the wait at A would be over the limit."]
 
   tab.type("Traffic from A", "100")
   tab.type("Traffic from B", "100")
   tab.type("Longest wait allowed", "5")
-  expect answer(tab)[0] == "4,691 ft"
+  expect limit_answer(tab)[0] == "4,691 ft"
 }
 
 test "the chart follows the limit on waiting, and doesn't take it for capacity" {

@@ -1,4 +1,5 @@
 import test_tabs { css, open_tab }
+import ./tabs { phases }
 
 with test_tabs
 
@@ -147,12 +148,12 @@ test "the verdict names the first wait that's over the limit, and the turns don'
   expect tab.texts(css(".verdict p")) == [
     "This closure keeps up. Both queues empty at every turn. Nobody waits over 2 min if no turn is held.",
   ]
-  expect tab.texts(css(".phases dd")) == ["41 s", "29 s", "30 s", "29 s"]
+  expect phases(tab) == ["41 s", "29 s", "30 s", "29 s"]
 
   tab.type("Longest wait allowed", "1")
   expect tab.texts(css(".verdict.bad strong"))
     == ["The wait at A is over the limit, at 1 min 31 s."]
-  expect tab.texts(css(".phases dd")) == ["41 s", "29 s", "30 s", "29 s"]
+  expect phases(tab) == ["41 s", "29 s", "30 s", "29 s"]
 
   tab.type("Longest wait allowed", "")
   expect tab.texts(css(".verdict p")) == ["This closure keeps up. Both queues empty at every turn."]

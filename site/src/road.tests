@@ -1,5 +1,6 @@
 import test_tabs { css, open_tab }
 import ./drawn { nearest, number, pieces }
+import ./tabs { open_paused }
 
 with test_tabs
 
@@ -32,8 +33,7 @@ test "A's first vehicle waits in its own lane, and passes the works in the other
 }
 
 test "both letters stay in the picture, however long the other end's queue is" {
-  tab = open_tab("/")
-  tab.click("Pause")
+  tab = open_paused("/")
   (busy, quiet) = each(("A", "B"), ("B", "A"))
   tab.type("Traffic from {busy}", "1400")
   tab.type("Traffic from {quiet}", "20")

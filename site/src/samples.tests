@@ -1,5 +1,6 @@
-// The days and jobs that the page tests share.
-import test_tabs { BrowserTab, open_blank_tab, open_tab }
+// The days, jobs and sentences that the page tests share.
+import test_tabs { BrowserTab }
+import ./tabs { open_paused }
 
 pub const sample_day = """
   6 250 180
@@ -20,18 +21,22 @@ pub const rush_day = "7 560 380\n8 820 560\n9 560 460\n10 420 300\n11 350 320\n1
 
 pub const rounding_switch = "Round times to 5 s"
 
+pub const clock_warning = "Never release traffic by the clock alone. "
+  + "Wait until the last vehicle from the other end has come out."
+
+pub fn hold_warning(minutes: Int) -> Text {
+  "Holding a turn makes the other end wait longer, and can break the limit of {minutes} min."
+}
+
 // The example job, with its times rounded.
 pub fn open_rounded() -> BrowserTab {
-  tab = open_tab("/")
-  tab.click("Pause")
+  tab = open_paused("/")
   tab.click(rounding_switch)
   tab
 }
 
 pub fn open_with_counts(text: Str) -> BrowserTab {
-  tab = open_blank_tab()
-  tab.set_reduced_motion(true)  // Playing the traffic would only slow these tests down.
-  tab.visit("/")
+  tab = open_paused("/")
   tab.paste("Hourly counts", text)
   tab
 }

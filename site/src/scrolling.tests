@@ -1,16 +1,14 @@
-import test_tabs { BrowserTab, css, open_blank_tab, wait }
+import test_tabs { BrowserTab, css, wait }
 import ./entries { Field }
+import ./tabs { open_paused, phases }
 
 with test_tabs
 
 const first_fields: List<Field> = [:length, :speed, :volume_a, :volume_b, :trucks]
 
 fn open_phone(is_touch_reported: Bool = true) -> BrowserTab {
-  tab = open_blank_tab()
-  if is_touch_reported { tab.add_touch_screen() }
-  tab.set_reduced_motion(true)
+  tab = open_paused("/", has_touch_screen: is_touch_reported)
   tab.resize(390, 800)
-  tab.visit("/")
   tab
 }
 
@@ -37,7 +35,7 @@ test "a swipe from just under a field scrolls the page, and changes no figure" {
   (along, drift) = (each(0.25, 0.8), each(0.0, 30.0))
   for field in first_fields { swipe_up_from_under(tab, field, along, drift) }
   expect first_fields.map(field => tab.value(field.label)) == ["800", "25", "420", "300", "10"]
-  expect tab.texts(css(".phases dd")) == ["41 s", "29 s", "30 s", "29 s"]
+  expect phases(tab) == ["41 s", "29 s", "30 s", "29 s"]
 }
 
 test "a swipe doesn't bring a closure back within capacity" {

@@ -2,6 +2,9 @@ import random
 import test_tabs { BrowserTab, css, open_tab, wait }
 import ./entries { Field }
 import ./samples { open_rounded, open_with_counts, open_with_shift, rounding_switch, sample_day }
+import ./tabs {
+  copy_link, follow_copied_link, limit_answer, open_paused, phases, settle_and_reload,
+}
 import ./units { Units }
 
 with test_tabs
@@ -11,20 +14,15 @@ test "a job outlasts a reload" {
   tab.click("Meters")
   tab.type("Closure length", "350")
   tab.type("Junction behind A", "")
-  wait(1s)
-  tab.reload()
+  settle_and_reload(tab)
   expect [tab.value("Closure length"), tab.value("Junction behind A")] == ["350", ""]
 }
 
 test "a link that's copied at once has the latest figures" {
   tab = open_tab("/")
   tab.type("Traffic from A", "600")
-  tab.click("Copy link")
-  copied = tab.copied() else panic("nothing was copied")
-  expect copied.starts_with("http")
-
-  other = open_tab("/?" + (copied.cut('?').1 else ""), browser: "phone")
-  expect other.texts(css(".phases dd")) == ["75 s", "29 s", "39 s", "29 s"]
+  other = follow_copied_link(tab)
+  expect phases(other) == ["75 s", "29 s", "39 s", "29 s"]
 }
 
 test "a half-filled form can't be shared" {
@@ -53,8 +51,7 @@ test "going back from a jump down the page loses no figures" {
   tab.click("Use this length")
   wait(1s)
   tab.back()
-  wait(1s)
-  tab.reload()
+  settle_and_reload(tab)
   expect tab.value("Closure length") == "1,171"
 }
 
@@ -62,36 +59,29 @@ test "a reload gives no plan for the first digits of a refused figure" {
   set_time_limit(120s)
   tab = open_tab("/")
   for text in ["4", "40", "400", "4000"] { tab.type("Traffic from A", text) }
-  wait(1s)
-  tab.reload()
+  settle_and_reload(tab)
   expect not tab.is_visible("This closure keeps up.")
   expect tab.is_visible("Check “Traffic from A” to see the plan.")
 
   tab.type("Traffic from A", "400")
-  wait(1s)
-  tab.reload()
+  settle_and_reload(tab)
   expect tab.is_visible("This closure keeps up.")
 }
 
 test "a day's counts outlast a reload, and so does clearing them" {
   tab = open_with_counts("22 90 110\n07:00 1500 380")
-  wait(1s)
-  tab.reload()
+  settle_and_reload(tab)
   expect tab.value("Hourly counts") == "7:00\t1,500\t380\n22:00\t90\t110"
 
   tab.type("Hourly counts", "")
-  wait(1s)
-  tab.reload()
+  settle_and_reload(tab)
   expect tab.value("Hourly counts") == "" and tab.is_visible("This closure keeps up.")
 }
 
 test "a link has the day, the shift and the limit" {
   tab = open_with_shift(sample_day, 10, 14)
   tab.type("Longest wait allowed", "2")
-  tab.click("Copy link")
-  copied = tab.copied() else panic("nothing was copied")
-
-  other = open_tab("/?" + (copied.cut('?').1 else ""), browser: "phone")
+  other = follow_copied_link(tab)
   expect day_fields[1..].map(label => other.value(label)) == ["10", "14", "2"]
   expect other.texts(css(".hours li")) == tab.texts(css(".hours li"))
   expect other.value("Hourly counts").lines().size == 12 and other.is_visible("878 ft")
@@ -104,14 +94,11 @@ test "a copied link spells out the job in just this way" {
   tab.type("Longest wait allowed", "2")
   tab.type("Shift starts", "22")
   tab.type("Shift ends", "2")
-  expect tab.texts(css(".phases dd")) == ["45 s", "30 s", "35 s", "30 s"]
-  expect tab.texts(css("#limit .answer :is(strong, p)"))
-    == ["256 m", "Any longer, and the wait at B would be over the limit."]
+  expect phases(tab) == ["45 s", "30 s", "35 s", "30 s"]
+  expect limit_answer(tab) == ["256 m", "Any longer, and the wait at B would be over the limit."]
 
-  tab.click("Copy link")
-  copied = tab.copied() else panic("nothing was copied")
-  expect (copied.cut('?').1 else "").percent_decode()
-    == `job={"job":{"length":243840000,"speed":40233600000,"truck_percent":10,"volume_a":420,`
+  expect copy_link(tab).percent_decode()
+    == `/?job={"job":{"length":243840000,"speed":40233600000,"truck_percent":10,"volume_a":420,`
       + `"volume_b":300,"junction_a":304800000,"junction_b":250000000,"margin":5,"start_up":3,`
       + `"shortest_turn":10,"longest_turn":180,"car_gap":16,"truck_gap":25,"surge_percent":50,`
       + `"wait_limit":2,"shift_start":22,"shift_end":2,"rounding":5},"units":"metric"}`
@@ -124,7 +111,7 @@ test "a link from before there were days opens as it did, with the new fields bl
       + `"longest_turn":180,"car_gap":16,"truck_gap":25,"surge_percent":50},"units":"us"}`
   )
   expect day_fields.all(label => tab.value(label) == "") and not tab.is_checked(rounding_switch)
-  expect tab.texts(css(".phases dd")) == ["75 s", "29 s", "39 s", "29 s"]
+  expect phases(tab) == ["75 s", "29 s", "39 s", "29 s"]
 }
 
 test "a link with a shift, from before there was rounding, opens as it did" {
@@ -138,7 +125,7 @@ test "a link with a shift, from before there was rounding, opens as it did" {
       + `null]}}`
   )
   expect not tab.is_checked(rounding_switch)
-  expect tab.texts(css(".phases dd")) == ["41 s", "29 s", "30 s", "29 s"]
+  expect phases(tab) == ["41 s", "29 s", "30 s", "29 s"]
   expect tab.texts(css("#shift-table td:nth-child(4)")).join(", ")
     == "53 s, 124 s, 145 s, 32 s, 30 s, 49 s"
 }
@@ -147,19 +134,15 @@ test "rounding outlasts a change of units, a reload and a copied link" {
   set_time_limit(120s)
   tab = open_rounded()
   tab.click("Meters")
-  wait(1s)
-  tab.reload()
-  tab.click("Copy link")
-  copied = tab.copied() else panic("nothing was copied")
-  other = open_tab("/?" + (copied.cut('?').1 else ""), browser: "phone")
+  settle_and_reload(tab)
+  other = follow_copied_link(tab)
   for opened in [tab, other] {
     expect opened.is_checked(rounding_switch)
-    expect opened.texts(css(".phases dd")) == ["45 s", "30 s", "35 s", "30 s"]
+    expect phases(opened) == ["45 s", "30 s", "35 s", "30 s"]
   }
 
   tab.click(rounding_switch)
-  wait(1s)
-  tab.reload()
+  settle_and_reload(tab)
   expect not tab.is_checked(rounding_switch)
 }
 
@@ -186,11 +169,7 @@ test "a refused line of counts hides the plan until it's mended, even after a re
   tab = open_with_counts(sample_day)
   tab.type("Hourly counts", "{sample_day}\n{line}")
   for is_reloaded in [false, true] {
-    if is_reloaded {
-      wait(1s)
-      tab.reload()
-    }
-
+    if is_reloaded { settle_and_reload(tab) }
     expect tab.is_visible(advice) and tab.is_visible("Check “Hourly counts” to see the plan.")
     expect not tab.is_visible("This closure keeps up.")
     expect tab.is_disabled("Copy link") and tab.is_disabled("Print")
@@ -198,8 +177,7 @@ test "a refused line of counts hides the plan until it's mended, even after a re
 
   expect tab.value("Hourly counts") == "{sample_day}\n{line}"
   tab.type("Hourly counts", sample_day)
-  wait(1s)
-  tab.reload()
+  settle_and_reload(tab)
   expect tab.is_visible("This closure keeps up.")
 }
 
@@ -207,8 +185,7 @@ test "several refusals outlast a reload together, and are asked for in the form'
   tab = open_with_counts("7 1 1\n7 2 2")
   tab.type("Closure length", "20")
   tab.type("Traffic from B", "lots")
-  wait(1s)
-  tab.reload()
+  settle_and_reload(tab)
   expect [tab.value("Closure length"), tab.value("Traffic from B")] == ["?", "?"]
   expect tab.value("Hourly counts") == "7 1 1\n7 2 2" and tab.is_visible("Line 2 repeats 7:00.")
 
@@ -218,13 +195,12 @@ test "several refusals outlast a reload together, and are asked for in the form'
     tab.type(label, text)
   }
 
-  expect tab.texts(css(".phases dd")) == ["41 s", "29 s", "30 s", "29 s"]
+  expect phases(tab) == ["41 s", "29 s", "30 s", "29 s"]
 }
 
 test "a refused paste that's too long for the address is still refused after a reload" {
   tab = open_with_counts("7:15 10 10\n".repeat(96))
-  wait(1s)
-  tab.reload()
+  settle_and_reload(tab)
   expect tab.value("Hourly counts") == "?" and not tab.is_visible("This closure keeps up.")
 }
 
@@ -247,8 +223,7 @@ fn figures(tab: BrowserTab) -> List<Text?> {
 test "after random edits, a reload accepts and refuses just what the page did" {
   set_time_limit(120s)
   var rng = random.new(each(0..12))
-  tab = open_tab("/")
-  tab.click("Pause")
+  tab = open_paused("/")
   tab.click("Assumptions")
   for _ in 0..=rng.below(5) {
     tab.type(
@@ -259,8 +234,7 @@ test "after random edits, a reload accepts and refuses just what the page did" {
   }
 
   before = (figures(tab), tab.is_disabled("Print"))
-  wait(1s)
-  tab.reload()
+  settle_and_reload(tab)
   tab.click("Assumptions")
   expect (figures(tab), tab.is_disabled("Print")) == before
 }

@@ -1,5 +1,6 @@
 import test_tabs { BrowserTab, css, open_tab }
 import ./samples { open_with_shift, rounding_switch, rush_day, sample_day }
+import ./tabs { limit_answer, phases }
 
 with test_tabs
 
@@ -50,12 +51,12 @@ test "with no junction, capacity sets a shift's longest closure, and a meter mor
   tab.click("Meters")
   why =
     "Any longer, and demand would exceed capacity. Enter a junction to keep the queue clear of it."
-  expect tab.texts(css("#limit .answer :is(strong, p)")) == ["1,564 m", why]
+  expect limit_answer(tab) == ["1,564 m", why]
   expect longest(tab) == ["1,195 m", "Set by 11:00. {why}"]
 
   tab.click("Use the shift’s length")
   expect tab.value("Closure length") == "1,195" and verdict(tab) == ["This shift works."]
-  expect tab.texts(css(".phases dd")) == ["141 s", "114 s", "102 s", "114 s"]
+  expect phases(tab) == ["141 s", "114 s", "102 s", "114 s"]
 
   tab.type("Closure length", "1,196")
   expect tab.is_visible("This closure keeps up.")

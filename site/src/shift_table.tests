@@ -1,5 +1,8 @@
 import test_tabs { BrowserTab, css }
-import ./samples { open_with_shift, rounding_switch, rush_day, sample_day }
+import ./samples {
+  clock_warning, hold_warning, open_with_shift, rounding_switch, rush_day, sample_day,
+}
+import ./tabs { windows }
 
 with test_tabs
 
@@ -30,9 +33,6 @@ const ending = "In an hour marked “End on time”, end each turn on time, even
 
 const keeping = "In an hour marked “Too much traffic to plan”, "
   + "keep to the last times above it, and end turns on time."
-
-const clock_warning = "Never release traffic by the clock alone. "
-  + "Wait until the last vehicle from the other end has come out."
 
 test "each hour of a shift has its own times, on the screen and on paper" {
   tab = open_with_shift(sample_day, 10, 14)
@@ -82,8 +82,7 @@ test "a queue that's left over is carried until it's cleared, with no waiting ti
     "1 min 31 s | 1 min 34 s | Works | None",
   ]
   expect instructions(tab) == [changing] + holding + [ending, clock_warning]
-  expect tab.texts(css(".windows li"))
-    == ["10:00 to 14:00 (4 h)", "22:00 to 2:00 (4 h)", "6:00 to 7:00 (1 h)"]
+  expect windows(tab) == ["10:00 to 14:00 (4 h)", "22:00 to 2:00 (4 h)", "6:00 to 7:00 (1 h)"]
 }
 
 test "rounded hours leave their own queues, and have their own waits" {
@@ -164,7 +163,7 @@ test "a shift with every kind of hour has each one's color, and every instructio
     changing,
     holding[0],
     holding[1].replace("29 s", "30 s"),
-    "Holding a turn makes the other end wait longer, and can break the limit of 3 min.",
+    hold_warning(3),
     keeping,
     ending,
     clock_warning,

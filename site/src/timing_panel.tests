@@ -1,15 +1,10 @@
 import test_tabs { BrowserTab, css, open_tab }
+import ./samples { clock_warning }
+import ./tabs { card_rows }
 
 with test_tabs
 
-fn card_rows(tab: BrowserTab) -> List<Text> {
-  tab.texts(css("#card td")).chunks(5).map(row => row.join(" "))
-}
-
 fn instructions(tab: BrowserTab) -> List<Text> { tab.texts(css("#card > p")) }
-
-const clock_warning = "Never release traffic by the clock alone. "
-  + "Wait until the last vehicle from the other end has come out."
 
 fn holding(longest_turn: Str, all_stop: Str) -> List<Text> {
   [

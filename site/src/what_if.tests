@@ -1,10 +1,11 @@
 import test_tabs { css, open_tab }
+import ./tabs { what_if_rows }
 
 with test_tabs
 
 test "each level of traffic has its own plan" {
   tab = open_tab("/")
-  expect tab.texts(css("#what-if td")).chunks(5).map(row => row.join(" | ")) == [
+  expect what_if_rows(tab) == [
     "Half | 16 s, 12 s | 86 s | Keeps up | 4,325 ft",
     "25% less | 26 s, 20 s | 104 s | Keeps up | 2,235 ft",
     "As entered | 41 s, 30 s | 129 s | Keeps up | 1,171 ft",
@@ -24,7 +25,7 @@ test "each level of traffic is held to the limit on waiting" {
   tab = open_tab("/")
   tab.type("Junction behind A", "")
   tab.type("Longest wait allowed", "2")
-  expect tab.texts(css("#what-if td")).chunks(5).map(row => row.join(" | ")) == [
+  expect what_if_rows(tab) == [
     "Half | 16 s, 12 s | 86 s | Keeps up | 1,465 ft",
     "25% less | 26 s, 20 s | 104 s | Keeps up | 1,245 ft",
     "As entered | 41 s, 30 s | 129 s | Keeps up | 988 ft",

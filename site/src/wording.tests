@@ -1,6 +1,7 @@
 // Each part of the page has its own words for an obstacle.
 import test_tabs { BrowserTab, css }
 import ./samples { open_with_shift }
+import ./tabs { longest_closures }
 
 with test_tabs
 
@@ -11,8 +12,6 @@ fn marks(tab: BrowserTab, hour: Int) -> List<Text> {
   in_chart = ".hours li:nth-child({hour + 1}) .outcome"
   tab.texts(css("{in_chart}, #shift-table tr:last-child td:nth-child(9)"))
 }
-
-fn longest_closures(tab: BrowserTab) -> List<Text> { tab.texts(css(".answer :is(strong, dd)")) }
 
 test "where both junctions can be blocked, only the verdict for the traffic fields names both" {
   tab = open_with_shift("10 420 300\n11 200 380", 10, 12)
