@@ -1,6 +1,6 @@
 import random
-import test_tabs { BrowserTab, css, wait }
-import ./tabs { copy_link, open_paused, phases, settle_and_reload, windows }
+import test_tabs { BrowserTab, css, open_tab, wait }
+import ./tabs { copy_link, open_paused, phases, says, settle_and_reload, windows }
 
 with test_tabs
 
@@ -25,6 +25,20 @@ fn expect_no_plan(tab: BrowserTab) {
   tab.set_printing(false)
   expect tab.texts(css(".answers")) == ["{notice} {plan_button}"]
   expect tab.is_disabled("Print") and tab.is_disabled("Copy link")
+}
+
+test "a link that's cut short, or out of range, says so" {
+  tab = open_tab("/?job=" + each(`{"job":{"len`, `{"job":{"speed":0},"units":"us"}`))
+  expect tab.is_visible(notice)
+  expect tab.value("Speed through it") == "25"
+}
+
+test "a link with a letter missing says so, and doesn't fill in a figure of its own" {
+  tab = open_tab("/")
+  tab.type("Closure length", "3000")
+  wait(1s)
+  other = open_tab(tab.address().replace("length", "lenth"), browser: "phone")
+  expect other.is_visible(notice)
 }
 
 test "a damaged link shows no plan on the screen or on paper, even after typing and reloading" {

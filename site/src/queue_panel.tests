@@ -1,5 +1,5 @@
 import test_tabs { css, open_tab }
-import ./tabs { phases }
+import ./tabs { phases, says }
 
 with test_tabs
 

@@ -1,5 +1,8 @@
 // The days, jobs and sentences that the page tests share.
 import test_tabs { BrowserTab }
+import ./day { Count, Day }
+import ./job { Job }
+import ./link { Link }
 import ./tabs { open_paused }
 
 pub const sample_day = """
@@ -46,4 +49,23 @@ pub fn open_with_shift(text: Str, start: Int, end: Int) -> BrowserTab {
   tab.type("Shift starts", "{start}")
   tab.type("Shift ends", "{end}")
   tab
+}
+
+const no_traffic = Count { a: 0, b: 0 }
+const usual = Count { a: 420, b: 300 }
+const too_much = Count { a: 1500, b: 900 }
+
+// The job, with each level of traffic in its fields and another in its shift, so that neither
+// can pass for the other.
+pub fn open_in_each_traffic(job: Job) -> BrowserTab {
+  (in_fields, in_shift) = each((no_traffic, too_much), (usual, no_traffic), (too_much, usual))
+  var day = Day {}
+  day.counts[10] = in_shift
+  link = Link {
+    job: in_fields.entered(Job { ..job, shift_start: 10, shift_end: 11 }),
+    units: :us,
+    day,
+  }
+
+  open_paused("/?job={link.text()}")
 }

@@ -50,3 +50,8 @@ pub fn limit_answer(tab: BrowserTab) -> List<Text> {
 
 // The figure for the traffic fields, and then the shift's.
 pub fn longest_closures(tab: BrowserTab) -> List<Text> { tab.texts(css(".answer :is(strong, dd)")) }
+
+// Whether one of a panel's paragraphs is just these words.
+pub fn says(tab: BrowserTab, panel: Str, words: Str) -> Bool {
+  tab.texts(css("{panel} p")).has(words)
+}
