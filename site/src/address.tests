@@ -62,8 +62,13 @@ test "a refused line of counts hides the plan until it's mended, even after a re
     ("#14 &job=10% +10", bad_line_13),
     ("7 1 1", "Line 13 repeats 7:00."),
   )
-  tab = open_with_counts(sample_day)
-  tab.type("Hourly counts", "{sample_day}\n{line}")
+
+  // Each key redraws the page, so only the bad line is typed, and then deleted.
+  tab = open_with_counts("{sample_day}\n")
+  for key in line.chars {
+    tab.press(if key == ' ' { "space" } else { "{key}" })
+  }
+
   for is_reloaded in [false, true] {
     if is_reloaded { settle_and_reload(tab) }
     expect tab.is_visible(advice) and tab.is_visible("Check “Hourly counts” to see the plan.")
@@ -72,7 +77,9 @@ test "a refused line of counts hides the plan until it's mended, even after a re
   }
 
   expect tab.value("Hourly counts") == "{sample_day}\n{line}"
-  tab.type("Hourly counts", sample_day)
+  tab.press_in("Hourly counts", "ctrl+end")
+  for _ in 0..=line.size { tab.press("backspace") }
+  expect tab.value("Hourly counts") == sample_day
   settle_and_reload(tab)
   expect tab.is_visible("This closure keeps up.")
 }
