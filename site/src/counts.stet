@@ -1,7 +1,7 @@
 // Reads and writes the text of "Hourly counts".
-import ./day { Count, Day }
-import ./entries { Field, hundredths_in }
-import ./job { Hour, Job }
+import ./day { Count, Day, Slot }
+import ./entries { hundredths_in, read_volume }
+import ./job { Hour }
 import ./units { time_of_day }
 
 pub const label = "Hourly counts"
@@ -10,8 +10,6 @@ pub const label = "Hourly counts"
 pub type Refusal = bad(line_number: Int) | repeated(line_number: Int, hour: Hour)
 
 pub type Reading = accepted(Day) | refused(Refusal)
-
-data Line { hour: Hour, count: Count }
 
 // Whether a row's first cell is an hour, that hour's counts are the numbers in its next two cells,
 // and it has nothing more.
@@ -35,7 +33,7 @@ pub fn read_day(text: Str) -> Reading {
   claim if result is :accepted(found) {
     every hour: Hour {
       if found.counts[hour] is some(count) {
-        any line in text.lines() { read_line(line) == Line { hour, count } }
+        any line in text.lines() { read_line(line) == Slot { hour, count } }
       }
     }
   }
@@ -58,14 +56,10 @@ pub fn read_day(text: Str) -> Reading {
   :accepted(found)
 }
 
-fn read_line(line: Str) -> Line? {
+fn read_line(line: Str) -> Slot? {
   [hour, a, b] = cells_of(line) else return none
-  count = Count {
-    a: (try Field.volume_a.entered(Job {}, :us, a)).volume_a,
-    b: (try Field.volume_b.entered(Job {}, :us, b)).volume_b,
-  }
-
-  Line { hour: try read_hour(hour.trim()), count }
+  count = Count { a: try read_volume(a), b: try read_volume(b) }
+  Slot { hour: try read_hour(hour.trim()), count }
 }
 
 // A spreadsheet's row has a tab between its cells, and may go on with blank ones. A line with no

@@ -11,6 +11,9 @@ pub fn Count.at(self, end: End) -> Volume {
   if end == :a { @a } else { @b }
 }
 
+// An hour with its count, as a pasted line gives it or a shift works it.
+pub data Slot { hour: Hour, count: Count }
+
 // An hour's count is at its own place, if it has one.
 pub data Day { counts: [Count?; 24] = [none; 24] }
 pub Day is Json

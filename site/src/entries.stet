@@ -206,6 +206,14 @@ pub fn Field.entered(self, job: Job, units: Units, text: Str) -> Job? {
   }
 }
 
+pub fn read_volume(text: Str) -> Volume? {
+  // It takes just what the traffic fields do, and is exactly what was typed.
+  claim (result is not none) == Field.volume_a.takes(:us, text)
+  claim if result is some(volume) { hundredths_in(text) == volume * 100 }
+
+  Volume.of(try read_amount(text, 1))
+}
+
 // The number that a text spells, in hundredths. It's digits, with commas at every thousand or none,
 // and up to two decimals.
 pub spec fn hundredths_in(text: [u8]) -> Int? {

@@ -1,4 +1,4 @@
-import ./shift { Slot }
+import ./day { Slot }
 
 fn stages_for(counts: [(Volume, Volume)]) -> List<Stage> {
   slots = List.filled_by(counts.size, hour => {

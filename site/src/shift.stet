@@ -1,11 +1,9 @@
 // Whether a closure can stay for a whole shift, and how long it can then be.
 import ./cycle { Cycle }
-import ./day { Count, Day, Period }
+import ./day { Day, Period, Slot }
 import ./job { Hour, Job, Length }
 import ./limit { Limit, Obstacle }
 import ./units { Units }
-
-pub data Slot { hour: Hour, count: Count }
 
 // The slots are in the order that they're worked.
 pub data Shift { job: Job, slots: List<Slot> } where 1 <= slots.size <= 24

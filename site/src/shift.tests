@@ -1,3 +1,4 @@
+import ./day { Count }
 import ./job { foot }
 
 fn hours_of(start: Hour, end: Hour) -> Int? {
