@@ -64,27 +64,27 @@ fn step(span: Span) -> Step {
 
 // How long a turn may last in all, if it's held for a queue, how long both ends then show STOP, and
 // the limit on waiting that holding it can break.
-pub data Hold { longest_turn: Text, all_stop: Text, wait_limit: WaitLimit? }
+pub data Hold { rounded_longest_turn: Text, all_stop: Text, wait_limit: WaitLimit? }
 
 // Over capacity a queue never goes, so no turn is held.
 pub fn hold(plan: Cycle) -> Hold? {
   claim (result is none) == not plan.keeps_up()
   claim if result is some(written) {
-    seconds_on(written.longest_turn) == plan.job.greatest_turn()
+    seconds_on(written.rounded_longest_turn) == plan.job.rounded_longest_turn()
       and seconds_in(written.all_stop) == steps(plan)[1].lasts()
       and seconds_in(written.all_stop) == steps(plan)[3].lasts()
       and written.wait_limit == plan.job.wait_limit
   }
 
   // Rounding never lets a turn be held past the longest that was entered.
-  claim if result is some(written) { seconds_on(written.longest_turn) <= plan.job.longest_turn }
+  claim if result is some(written) { seconds_on(written.rounded_longest_turn) <= plan.job.longest_turn }
   claim if result is some(written) and plan.job.is_rounded() {
-    seconds_on(written.longest_turn) % 5 == 0 and seconds_in(written.all_stop) % 5 == 0
+    seconds_on(written.rounded_longest_turn) % 5 == 0 and seconds_in(written.all_stop) % 5 == 0
   }
 
   if not plan.keeps_up() { return none }
   Hold {
-    longest_turn: stopwatch(plan.job.greatest_turn()),
+    rounded_longest_turn: stopwatch(plan.job.rounded_longest_turn()),
     all_stop: duration(plan.job.clearance()),
     wait_limit: plan.job.wait_limit,
   }

@@ -6,7 +6,7 @@ pub view HowToHold(hold: Hold, lead: Str, delayed: Str) {
   <p>
     <strong>{lead}</strong>
     "tell the other flagger, and hold SLOW until they have gone, but never past the longest "
-    "turn, which lasts " <strong>{hold.longest_turn}</strong> "."
+    "turn, which lasts " <strong>{hold.rounded_longest_turn}</strong> "."
   </p>
   <p>
     "Every later {delayed} then comes later by as much. Tell the other flagger as you "

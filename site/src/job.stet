@@ -62,6 +62,7 @@ pub data Job {
   margin: Margin = 5,
   // How long the first driver takes to move off.
   start_up: StartUp = 3,
+  // These two are as they were entered, before any rounding.
   shortest_turn: ShortestTurn = 10,
   longest_turn: LongestTurn = 180,
   // How long each later driver takes to follow the vehicle ahead.
@@ -180,11 +181,11 @@ pub fn Job.round_up(self, seconds: Int) -> Int {
   if @is_rounded() { seconds.ceil_div(round_seconds) * round_seconds } else { seconds }
 }
 
-// The shortest and longest turns that flaggers can be given. Both ranges have 60 s in them, so
-// rounding always leaves a turn to give.
-pub fn Job.least_turn(self) -> ShortestTurn { @round_up(@shortest_turn) }
+// The shortest and longest turns that flaggers can be given. With rounding off, they're the ones
+// that were entered. Both ranges have 60 s in them, so rounding always leaves a turn to give.
+pub fn Job.rounded_shortest_turn(self) -> ShortestTurn { @round_up(@shortest_turn) }
 
-pub fn Job.greatest_turn(self) -> LongestTurn {
+pub fn Job.rounded_longest_turn(self) -> LongestTurn {
   claim if @is_rounded() {
     result % 5 == 0 and result <= @longest_turn < result + 5
   } else {

@@ -30,8 +30,8 @@ pub view Method(current: Job, units: Units) {
           "time to cover its own space. The turns are the shortest that pass a whole cycle’s traffic. "
           "If none can, the busier end gets the longest turn, and the other a share in proportion."
           if current.is_rounded() {
-            " Turns are multiples of 5 s, from {current.least_turn()} s to "
-            "{current.greatest_turn()} s, so that share is raised to one."
+            " Turns are multiples of 5 s, from {current.rounded_shortest_turn()} s to "
+            "{current.rounded_longest_turn()} s, so that share is raised to one."
           }
         </dd>
       </div>

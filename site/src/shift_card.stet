@@ -89,13 +89,13 @@ pub fn hold(shift: Shift) -> Hold? {
   }
 
   claim if result is some(written) {
-    seconds_on(written.longest_turn) == shift.job.greatest_turn()
+    seconds_on(written.rounded_longest_turn) == shift.job.rounded_longest_turn()
       and seconds_in(written.all_stop) == shift.job.clearance()
       and written.wait_limit == shift.job.wait_limit
   }
 
   claim if result is some(written) and shift.job.is_rounded() {
-    seconds_on(written.longest_turn) % 5 == 0 and seconds_in(written.all_stop) % 5 == 0
+    seconds_on(written.rounded_longest_turn) % 5 == 0 and seconds_in(written.all_stop) % 5 == 0
   }
 
   card.hold((try stages(shift).first_where(stage => is_steady(stage.kind()))).cycle)

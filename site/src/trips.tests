@@ -63,8 +63,8 @@ test "the formulas agree with the vehicles' own waits" (
 // The same job, with the traffic that would fill `percent` of the given turns. Generated traffic is
 // mostly trifling or hopeless, and this brings it near to capacity.
 fn loaded(job: Job, wanted: Turns, percent: Int) -> Job {
-  a = job.round_up(wanted.a).clamp(job.least_turn(), job.greatest_turn())
-  b = job.round_up(wanted.b).clamp(job.least_turn(), job.greatest_turn())
+  a = job.round_up(wanted.a).clamp(job.rounded_shortest_turn(), job.rounded_longest_turn())
+  b = job.round_up(wanted.b).clamp(job.rounded_shortest_turn(), job.rounded_longest_turn())
   each_takes = job.headway_ms() * (a + b + 2 * job.clearance()) * 100
   Job {
     ..job,

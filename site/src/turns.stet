@@ -50,8 +50,8 @@ pub fn shortest(job: Job) -> Turns? {
     }
   }
 
-  (step, greatest) = (job.time_step(), job.greatest_turn())
-  var turns = Turns { a: job.least_turn(), b: job.least_turn() }
+  (step, longest) = (job.time_step(), job.rounded_longest_turn())
+  var turns = Turns { a: job.rounded_shortest_turn(), b: job.rounded_shortest_turn() }
   loop {
     decreases 2 * job.longest_turn - turns.a - turns.b
     invariant turns.are_allowed(job)
@@ -60,10 +60,10 @@ pub fn shortest(job: Job) -> Turns? {
     }
 
     if not turns.serve(job, :a) {
-      if turns.a == greatest { return none }
+      if turns.a == longest { return none }
       turns.a += step
     } else if not turns.serve(job, :b) {
-      if turns.b == greatest { return none }
+      if turns.b == longest { return none }
       turns.b += step
     } else {
       return turns
@@ -84,8 +84,8 @@ pub fn stretched(job: Job) -> Turns {
 // step longer than that needs.
 spec fn is_fair_share(job: Job, end: End, turn: Int) -> Bool {
   (own, opposing) = (job.volume(end), job.volume(end.other()))
-  if own >= opposing { return turn == job.greatest_turn() }
-  spare = (turn - job.start_up) * opposing - (job.greatest_turn() - job.start_up) * own
+  if own >= opposing { return turn == job.rounded_longest_turn() }
+  spare = (turn - job.start_up) * opposing - (job.rounded_longest_turn() - job.start_up) * own
   step = if job.is_rounded() { 5 } else { 1 }
   spare >= 0 and (spare < step * opposing or turn - step < job.shortest_turn)
 }
@@ -95,7 +95,7 @@ fn share(job: Job, end: End) -> Int {
   claim is_allowed(job, result)
 
   (own, opposing) = (job.volume(end), job.volume(end.other()))
-  if own >= opposing { return job.greatest_turn() }
-  moving = ((job.greatest_turn() - job.start_up) * own).ceil_div(opposing)
+  if own >= opposing { return job.rounded_longest_turn() }
+  moving = ((job.rounded_longest_turn() - job.start_up) * own).ceil_div(opposing)
   job.round_up(max(job.start_up + moving, job.shortest_turn))
 }

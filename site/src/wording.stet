@@ -37,7 +37,7 @@ pub fn fields_verdict(plan: Cycle, obstacle: Obstacle?) -> VerdictWords {
       rounding = if plan.job.is_rounded() { " with times rounded to 5 s" } else { "" }
       VerdictWords {
         finding: "Demand exceeds capacity.",
-        detail: "No turns of up to {plan.job.greatest_turn()} s keep up{rounding}, "
+        detail: "No turns of up to {plan.job.rounded_longest_turn()} s keep up{rounding}, "
           + "so there’s no steady waiting time.",
       }
     }
