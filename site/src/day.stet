@@ -2,7 +2,7 @@
 import json { Json }
 import ./cycle { Cycle }
 import ./job { End, Hour, Job, Volume }
-import ./limit { Obstacle }
+import ./verdict { Obstacle }
 
 // The vehicles that come from each end in an hour.
 pub data Count { a: Volume, b: Volume }
@@ -30,13 +30,13 @@ pub fn Day.outcome(self, job: Job, hour: Hour) -> Outcome {
   claim (result == :works) == works_alone(job, self, hour)
 
   count = @counts[hour] else return :no_count
-  :stopped_by(limit.obstacle(Cycle(count.entered(job))) else return :works)
+  :stopped_by(verdict.obstacle(Cycle(count.entered(job))) else return :works)
 }
 
 // Whether an hour has a count, and the verdict would be good with that in the traffic fields.
 spec fn works_alone(job: Job, day: Day, hour: Hour) -> Bool {
   count = day.counts[hour] else return false
-  limit.obstacle(Cycle(Job { ..job, volume_a: count.a, volume_b: count.b })) is none
+  verdict.obstacle(Cycle(Job { ..job, volume_a: count.a, volume_b: count.b })) is none
 }
 
 // Some hours on end, which may cross midnight.

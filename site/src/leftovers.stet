@@ -2,9 +2,9 @@
 import ./cycle { Cycle }
 import ./day { Count }
 import ./job { End, Job, Volume }
-import ./limit { Obstacle }
 import ./queues
 import ./shift { Shift }
+import ./verdict { Obstacle }
 
 pub const no_queue = Count { a: 0, b: 0 }
 
@@ -45,11 +45,11 @@ pub table is_steady(kind: HourKind) -> Bool {
 pub fn Stage.kind(self) -> HourKind {
   claim result != :too_much
   claim (result == :clearing) == (@carried != no_queue and @left() == no_queue)
-  claim (result == :works) == (@carried == no_queue and limit.obstacle(@cycle) is none)
+  claim (result == :works) == (@carried == no_queue and verdict.obstacle(@cycle) is none)
   claim is_steady(result) == (@carried == no_queue and @left() == no_queue)
 
   if @carried != no_queue and @cycle.keeps_up() { return :clearing }
-  :stopped_by(limit.obstacle(@cycle) else return :works)
+  :stopped_by(verdict.obstacle(@cycle) else return :works)
 }
 
 spec fn left_before(stages: [Stage], index: Int) -> Count {

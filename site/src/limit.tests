@@ -15,11 +15,6 @@ test "with no junction, capacity sets the limit" {
   expect in_feet(longest_closure(Job {})) == some((5131, :capacity))
 }
 
-test "a queue may end just at its junction" {
-  expect obstacle(Cycle(Job { junction_a: 1575 * foot / 2 })) is none
-  expect obstacle(Cycle(Job { junction_a: 1575 * foot / 2 - 1 })) == :junction(:a)
-}
-
 test "sometimes no closure works, and sometimes any does" {
   expect longest_closure(Job { junction_b: 50 * foot }) == :nothing_fits(:junction(:b))
   expect longest_closure(Job { volume_a: 900, volume_b: 600 }) == :nothing_fits(:capacity)
@@ -46,13 +41,4 @@ test "a limit may fall between the last whole foot and the end of the range" {
 
 test "the length that's entered makes no difference" (job: Job, length: Length) {
   expect longest_closure(job) == longest_closure(Job { ..job, length })
-}
-
-test "a junction is named before a wait, and A before B" {
-  strict = Job { wait_limit: 1 }
-  expect obstacle(Cycle(Job { ..strict, volume_a: 2000 })) == :capacity
-  expect obstacle(Cycle(Job { ..strict, junction_b: 400 * foot })) == :junction(:b)
-  expect obstacle(Cycle(strict)) == :wait(:a)
-  expect obstacle(Cycle(Job { ..strict, volume_a: 0 })) == :wait(:b)
-  expect obstacle(Cycle(Job { ..strict, volume_a: 0, volume_b: 0 })) is none
 }

@@ -2,13 +2,13 @@
 import ./banner { Banner }
 import ./cycle { Cycle }
 import ./job { End }
-import ./limit
 import ./queues { Growth, Steady }
 import ./units { Units, duration }
+import ./verdict
 import ./wording { fields_verdict }
 
 pub view Verdict(plan: Cycle, is_beside_shift: Bool, children: view()) {
-  live obstacle = limit.obstacle(plan)
+  live obstacle = verdict.obstacle(plan)
   live words = fields_verdict(plan, @obstacle)
 
   <Banner is_bad={@obstacle is not none} role="status">
@@ -63,7 +63,7 @@ view SteadyQueue(plan: Cycle, end: End, queue: Steady, units: Units) {
     "Allow {units.rounded_up(queue.surge_reach)} for a surge"
     if plan.job.junction(end) is some(junction) {
       ", which is "
-      if limit.blocks_junction(plan, end) {
+      if verdict.blocks_junction(plan, end) {
         <strong class="bad">
           "{units.rounded_up(queue.surge_reach - junction)} past the junction"
         </strong>

@@ -2,8 +2,9 @@
 import ./cycle { Cycle }
 import ./day { Day, Period, Slot }
 import ./job { Hour, Job, Length }
-import ./limit { Limit, Obstacle }
+import ./limit { Limit }
 import ./units { Units }
+import ./verdict { Obstacle }
 
 // The slots are in the order that they're worked.
 pub data Shift { job: Job, slots: List<Slot> } where 1 <= slots.size <= 24
@@ -62,7 +63,7 @@ pub fn draft(job: Job, day: Day) -> Draft {
 
 // Whether the closure works in this hour alone, at some length.
 spec fn works(job: Job, slot: Slot, length: Length) -> Bool {
-  limit.obstacle(Cycle(Job { ..job, volume_a: slot.count.a, volume_b: slot.count.b, length }))
+  verdict.obstacle(Cycle(Job { ..job, volume_a: slot.count.a, volume_b: slot.count.b, length }))
     is none
 }
 
@@ -74,13 +75,13 @@ pub fn Shift.first_failure(self) -> Failure? {
   claim if result is some(found) {
     any i, slot in @slots {
       slot.hour == found.hour
-        and limit.obstacle(Cycle(slot.count.entered(@job))) == found.obstacle
+        and verdict.obstacle(Cycle(slot.count.entered(@job))) == found.obstacle
         and every earlier in 0..i { works(@job, @slots[earlier], @job.length) }
     }
   }
 
   for slot in @slots {
-    obstacle = limit.obstacle(Cycle(slot.count.entered(@job))) else continue
+    obstacle = verdict.obstacle(Cycle(slot.count.entered(@job))) else continue
     return Failure { hour: slot.hour, obstacle }
   }
 

@@ -5,10 +5,10 @@ import ./cycle { Cycle }
 import ./day { Count }
 import ./job { End, Hour, truck_space }
 import ./leftovers { HourKind, Stage, is_steady, no_queue, stages }
-import ./limit
 import ./queues
 import ./shift { Shift }
 import ./units { duration, in_seconds, seconds_in, seconds_on, time_of_day }
+import ./verdict
 import ./wording { hour_label }
 
 pub const hold_turns = "Hold for a queue"
@@ -109,7 +109,7 @@ fn planned_row(hour: Hour, stage: Stage) -> Row {
   claim (result.outcome == "Clearing a queue")
     == (stage.carried != no_queue and stage.left() == no_queue)
   claim (result.outcome == "Works")
-    == (stage.carried == no_queue and limit.obstacle(stage.cycle) is none)
+    == (stage.carried == no_queue and verdict.obstacle(stage.cycle) is none)
 
   // An hour with no queue left over holds its turns, and has the longest wait of each end that has
   // traffic.

@@ -5,6 +5,7 @@ import ./cycle { Cycle }
 import ./job { Job, Volume }
 import ./limit
 import ./units { Units }
+import ./verdict
 import ./wording { longest_figure, traffic_level_label }
 
 table Level    | percent: Int | label: Str {
@@ -28,7 +29,7 @@ fn row_for(current: Job, level: Level, units: Units) -> Row? {
   }
 
   plan = Cycle(scaled)
-  obstacle = limit.obstacle(plan)
+  obstacle = verdict.obstacle(plan)
   Row {
     traffic: level.label,
     turns: "{plan.turns.a} s, {plan.turns.b} s",

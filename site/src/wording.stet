@@ -2,9 +2,10 @@
 import ./cycle { Cycle }
 import ./day { Period }
 import ./job { End, Job, max_length, min_length }
-import ./limit { Limit, Obstacle }
+import ./limit { Limit }
 import ./queues
 import ./units { Units, duration, time_of_day }
+import ./verdict { Obstacle }
 
 pub data VerdictWords { finding: Text, detail: Text }
 
@@ -20,7 +21,7 @@ pub fn fields_verdict(plan: Cycle, obstacle: Obstacle?) -> VerdictWords {
       }
     }
     some(:junction(_)) => {
-      blocked = End.all.filter(end => limit.blocks_junction(plan, end)).map(end => end.letter)
+      blocked = End.all.filter(end => verdict.blocks_junction(plan, end)).map(end => end.letter)
       VerdictWords {
         finding: "The queue can block the junction behind {blocked.join(" and behind ")}.",
         detail: still_empties,
