@@ -1,6 +1,6 @@
 import test_tabs { css, open_tab }
 import ./drawn { number }
-import ./tabs { card_rows, phases }
+import ./tabs { card_rows, limit_answer, open_paused, phases, windows }
 
 with test_tabs
 
@@ -12,6 +12,36 @@ test "the page opens with a worked example" {
     "One cycle takes 129 s (2:09)",
     "The lane takes 24 s to empty, and both ends stay stopped for 5 s more as a safety margin.",
   ]
+}
+
+test "the example in README.md runs as it's shown" {
+  tab = open_paused("/")
+  typing = [
+    ("Closure length", "1,200"),
+    ("Speed through it", "30"),
+    ("Traffic from A", "400"),
+    ("Traffic from B", "250"),
+    ("Share of trucks", "15"),
+    ("Junction behind A", "900"),
+  ]
+
+  for (label, text) in typing { tab.type(label, text) }
+  expect tab.is_visible("This closure keeps up.") and tab.is_visible("136 s")
+  expect phases(tab) == ["41 s", "34 s", "27 s", "34 s"]
+  expect tab.texts(css("#queue-a dd"))[1..] == ["1 min 38 s", "563 ft"]
+  expect tab.has_text(css("#queue-a"), "844 ft for a surge, which is 56 ft short of the junction.")
+  expect tab.texts(css("#queue-b dd"))[2] == "368 ft"
+  expect limit_answer(tab)
+    == ["1,377 ft", "Any longer, and a surge in the queue at A would block its junction."]
+
+  tab.paste("Hourly counts", "9 380 260\n10 400 250\n11 480 320")
+  tab.type("Shift starts", "9")
+  tab.type("Shift ends", "12")
+  expect windows(tab) == ["9:00 to 11:00 (2 h)"]
+  expect tab.texts(css(".shift-verdict"))
+    == ["This shift first fails at 11:00. The queue can block the junction behind A."]
+  tab.click("Use the shift’s length")
+  expect tab.value("Closure length") == "805" and tab.is_visible("This shift works.")
 }
 
 test "the bar gives each phase its share" {

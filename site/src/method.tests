@@ -1,6 +1,5 @@
 import test_tabs { css, open_tab }
 import ./samples { open_rounded, rounding_switch }
-import ./tabs { says }
 
 with test_tabs
 
