@@ -77,7 +77,10 @@ pub fn hold(plan: Cycle) -> Hold? {
   }
 
   // Rounding never lets a turn be held past the longest that was entered.
-  claim if result is some(written) { seconds_on(written.rounded_longest_turn) <= plan.job.longest_turn }
+  claim if result is some(written) {
+    seconds_on(written.rounded_longest_turn) <= plan.job.longest_turn
+  }
+
   claim if result is some(written) and plan.job.is_rounded() {
     seconds_on(written.rounded_longest_turn) % 5 == 0 and seconds_in(written.all_stop) % 5 == 0
   }

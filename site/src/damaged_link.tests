@@ -1,6 +1,6 @@
 import random
 import test_tabs { BrowserTab, css, open_tab, wait }
-import ./tabs { copy_link, open_paused, phases, says, settle_and_reload, windows }
+import ./tabs { copy_link, open_paused, phases, settle_and_reload, windows }
 
 with test_tabs
 

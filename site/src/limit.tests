@@ -1,4 +1,4 @@
-import ./job { foot, meter, mile }
+import ./job { foot, meter }
 
 fn in_feet(limit: Limit) -> (Int, Obstacle)? {
   if limit is :up_to(length, reason) { (length / foot, reason) } else { none }

@@ -1,6 +1,6 @@
 import test_tabs { css, open_tab }
 import ./drawn { is_placed_at, nearest, number, pieces }
-import ./tabs { limit_answer, says }
+import ./tabs { limit_answer }
 
 with test_tabs
 

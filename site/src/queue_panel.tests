@@ -1,5 +1,5 @@
 import test_tabs { css, open_tab }
-import ./tabs { phases, says }
+import ./tabs { phases }
 
 with test_tabs
 

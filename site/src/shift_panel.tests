@@ -1,6 +1,6 @@
 import test_tabs { BrowserTab, css, open_tab }
 import ./samples { open_with_shift, rounding_switch, rush_day, sample_day }
-import ./tabs { limit_answer, phases, says }
+import ./tabs { limit_answer, phases }
 
 with test_tabs
 

@@ -1,5 +1,7 @@
 import test_tabs { BrowserTab, css }
-import ./samples { clock_warning, hold_warning, open_with_shift, rounding_switch, rush_day, sample_day }
+import ./samples {
+  clock_warning, hold_warning, open_with_shift, rounding_switch, rush_day, sample_day,
+}
 import ./tabs { says, windows }
 
 with test_tabs

@@ -1,6 +1,6 @@
 import test_tabs { BrowserTab, css, open_tab }
 import ./samples { clock_warning }
-import ./tabs { card_rows, says }
+import ./tabs { card_rows }
 
 with test_tabs
 

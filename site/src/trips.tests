@@ -1,4 +1,4 @@
-import ./job { Length, Percent, Speed, foot, mile, truck_space }
+import ./job { Length, Percent, foot, mile, truck_space }
 import ./turns { Turns }
 
 fn Trip.wait_ms(self) -> Int { @entered_ms - @due_ms }
